@@ -1,0 +1,13 @@
+# Notes
+
+## Open questions about the spec
+- **Is a bad child inside an unwanted container rejected?** It can't be if the container is skipped, since its header is never read. We take "feeding every byte" to mean that every header is checked, wanted or not. So a damaged message can pass when skips are honored and fail when they aren't.
+- **What does a path to a container ask for?** We take it to mean all that's inside, so that no skip passes over any part of a wanted field.
+
+## Rules that must always hold
+1. A child that claims more bytes than any enclosing container has left is rejected at its header, before any of its contents is needed or comes out.
+2. Honoring a skip request, wholly or in part, gives the same values as feeding every byte of a valid message.
+3. No skip ever passes over a wanted field.
+4. I get every wanted value once, in order, and nothing else, however the message is cut into chunks.
+5. A message that was cut short is never taken for a whole one.
+6. No message can crash the decoder, hang it or make it use more memory.
