@@ -1,0 +1,74 @@
+// The format's varints and headers. README.md describes the whole format.
+
+// The largest field number whose tag fits in 64 bits.
+pub const max_field_number = (1 << 62) - 1
+
+pub const max_varint_size = 9
+pub const max_header_size = 2 * max_varint_size
+
+pub type FieldNumber = Int where 1 <= it <= max_field_number
+pub type VarintSize = Int where 1 <= it <= max_varint_size
+pub type HeaderSize = Int where 1 <= it <= max_header_size
+
+// A tag is a field's number, followed by two bits that hold one of these kinds.
+pub const integer: u64 = 0
+pub const bytes: u64 = 1
+pub const counted: u64 = 2
+pub const marked: u64 = 3
+
+pub const end_marker: u64 = 0
+
+// The argument is an integer's value or the length of what follows, and 0 if there isn't one.
+pub data Header { tag: u64, argument: u64, size: HeaderSize }
+
+pub fn tag(number: FieldNumber, kind: u64) -> u64 {
+  require kind <= marked
+
+  u64(number) * 4 + kind
+}
+
+pub fn number_of(tag: u64) -> Int { Int(tag >> 2) }
+
+pub fn kind_of(tag: u64) -> u64 { tag & 3 }
+
+// Reads the header at a position. The input needs room for the longest one, so that each varint
+// takes a single load. Padding is safe: if the header ends inside the real bytes, the padding has
+// no effect, and otherwise the header's size is larger than they are.
+pub inline fn read_header(input: [u8], at: Size) -> Header {
+  require at + max_header_size <= input.size
+
+  // Most tags take one byte, and a predicted branch lets the argument's load start at once.
+  (tag, tag_size) = if input[at] < 0x80 { (u64(input[at]), 1) } else { read_varint(input, at) }
+  if number_of(tag) == 0 or kind_of(tag) == marked {
+    return Header { tag, argument: 0, size: tag_size }
+  }
+
+  (argument, argument_size) = read_varint(input, at + tag_size)
+  Header { tag, argument, size: tag_size + argument_size }
+}
+
+// Each 1 bit at the top of a varint's first byte stands for one more byte.
+pub inline fn varint_size(first: u8) -> VarintSize { 9 - u64(~first).bit_width() }
+
+pub inline fn read_varint(input: [u8], at: Size) -> (u64, VarintSize) {
+  require at + max_varint_size <= input.size
+
+  size = varint_size(input[at])
+  if size == max_varint_size { return (input.load_be64(at + 1), size) }
+
+  // The first shift drops the bits that give the size, and the second drops the later bytes.
+  ((input.load_be64(at) <<% size) >> (64 - 7 * size), size)
+}
+
+// Appends a varint in as few bytes as it takes.
+pub fn put_varint(edit out: List<u8>, value: u64) {
+  size = max(value.bit_width(), 1).ceil_div(7)
+  if size >= max_varint_size {
+    out.push(0xff)
+    out.put_be64(value)
+    return
+  }
+
+  size_bits = (u64(1) << size) - 2
+  out.extend(((size_bits << (7 * size)) | value).be_bytes()[8 - size..])
+}
