@@ -1,0 +1,152 @@
+// A plain decoder to compare the real one with. It has the whole message in memory, recurses, and
+// reads a bit at a time. It's written from the format's description, and uses none of the package.
+
+pub type Value = integer(u64) | bytes(data: List<u8>, total: Int) | begin | end
+
+pub data Field { path: Int, number: Int, offset: Int, parent: Int?, value: Value }
+
+pub type Reason = overrun | unclosed | stray_end | bad_tag | too_deep | truncated
+pub data Rejected { reason: Reason, offset: Int }
+pub type Ending = done(size: Int) | rejected(Rejected)
+
+pub data Outcome { fields: List<Field>, ending: Ending }
+
+// The bytes from `start` up to `end`.
+pub data Span { start: Int, end: Int }
+
+pub data Reading {
+  outcome: Outcome,
+  wanted: List<Span>,     // Every wanted field, with its header.
+  skippable: List<Span>,  // The contents of every unwanted bytes field and counted container.
+}
+
+pub data Options { max_depth: Int = 64, looks_inside_unwanted: Bool = true }
+
+type Reader {
+  input: [u8],
+  paths: [List<Int>],
+  options: Options,
+  at: Int = 0,
+  counted_ends: List<Int> = [1 << 62],  // It starts with the format's limit on a message.
+  fields: List<Field> = [],
+  wanted: List<Span> = [],
+  skippable: List<Span> = [],
+}
+
+pub fn read(input: [u8], paths: [List<Int>], options: Options = Options {}) -> Reading {
+  var reader = Reader { input, paths, options }
+  ending = {
+    reader.read_fields([], none, false)
+    Ending.done(reader.at)
+  } catch e {
+    :rejected(e)
+  }
+
+  outcome = Outcome { fields: reader.fields, ending }
+  Reading { outcome, wanted: reader.wanted, skippable: reader.skippable }
+}
+
+fn reject(reason: Reason, offset: Int) -> never { fail Rejected { reason, offset } }
+
+fn Reader.fits(self, size: u64) -> Bool { @counted_ends.all(end => size <= u64(end - @at)) }
+
+fn Reader.byte(edit self, header: Int) -> u8 {
+  if not @fits(1) { reject(:overrun, header) }
+  byte = @input.get(@at) else reject(:truncated, @input.size)
+  @at += 1
+  byte
+}
+
+fn Reader.varint(edit self, header: Int) -> u64 {
+  first = @byte(header)
+  var ones = 0, value = u64(0)
+  while ones < 8 and (first >> (7 - ones)) & 1 == 1 { ones += 1 }
+  for bit in reverse 0..7 - ones { value = value * 2 + u64((first >> bit) & 1) }
+  for _ in 0..ones { value = value * 256 + u64(@byte(header)) }
+  value
+}
+
+// Reads a length, and returns where the contents end.
+fn Reader.contents_end(edit self, header: Int) -> Int {
+  length = @varint(header)
+  if not @fits(length) { reject(:overrun, header) }
+  @at + Int(length)
+}
+
+fn Reader.pass(edit self, end: Int) {
+  if end > @input.size { reject(:truncated, @input.size) }
+  @at = end
+}
+
+fn Reader.read_fields(edit self, outer: [Int], parent: Int?, is_counted: Bool) fails Rejected {
+  loop {
+    if not @fits(1) {
+      if is_counted { return }
+      reject(:unclosed, @at)
+    }
+
+    offset = @at
+    tag = @varint(offset)
+    if tag == 0 and is_counted { reject(:stray_end, offset) }
+    if tag == 0 { return }
+    if tag < 4 { reject(:bad_tag, offset) }
+    @read_field(outer + [Int(tag / 4)], Int(tag % 4), offset, parent)
+  }
+}
+
+fn Reader.read_field(edit self, place: [Int], kind: Int, offset: Int, parent: Int?) fails Rejected {
+  path = range(@paths.size)
+    .filter(i => place.first_items(@paths[i].size) == @paths[i])
+    .max_by(i => @paths[i].size)
+  leads_to_one = @paths.any(wanted => wanted.first_items(place.size) == place)
+  field = path.map(index => {
+    Field { path: index, number: place[place.size - 1], offset, parent, value: :begin }
+  })
+
+  if kind == 0 {
+    value = @varint(offset)
+    @report(field, :integer(value))
+  } else if kind == 1 {
+    end = @contents_end(offset)
+    if path is none { @skippable.push(Span { start: @at, end }) }
+    data = copy @input[@at..min(end, @input.size)]
+    if end == @at or not data.is_empty() { @report(field, :bytes(data, end - @at)) }
+    @pass(end)
+  } else {
+    end = if kind == 2 { some(@contents_end(offset)) } else { none }
+    if place.size > @options.max_depth { reject(:too_deep, offset) }
+    if end is some(stop) and path is none and not leads_to_one {
+      @skippable.push(Span { start: @at, end: stop })
+      if not @options.looks_inside_unwanted { return @pass(stop) }
+    }
+
+    @report(field, :begin)
+    if end is some(stop) { @counted_ends.push(stop) }
+    @read_fields(place, offset, end is not none)
+    if end is not none { _ = @counted_ends.pop() }
+    @report(field, :end)
+  }
+
+  if path is not none { @wanted.push(Span { start: offset, end: @at }) }
+}
+
+fn Reader.report(edit self, field: Field?, take value: Value) {
+  if field is some(found) { @fields.push(Field { ..found, value }) }
+}
+
+fn range(size: Size) -> List<Int> { List.filled_by(size, i => i) }
+
+test "the model reads a message that was worked by hand" {
+  message: List<u8> = [
+    0x04, 0x81, 0x2c, 0x0a, 4, 0x05, 2, 'h', 'i', 0x0f, 0x80, 0x80, 7, 0x00, 0x00,
+  ]
+  reading = read(message, [[3], [1]])
+  expect reading.outcome.ending == :done(15)
+  expect reading.outcome.fields == [
+    Field { path: 1, number: 1, offset: 0, parent: none, value: :integer(300) },
+    Field { path: 0, number: 3, offset: 9, parent: none, value: :begin },
+    Field { path: 0, number: 32, offset: 10, parent: 9, value: :integer(7) },
+    Field { path: 0, number: 3, offset: 9, parent: none, value: :end },
+  ]
+  expect reading.skippable == [Span { start: 5, end: 9 }, Span { start: 7, end: 9 }]
+}
