@@ -28,7 +28,7 @@ BadPath is Shown {
   }
 }
 
-data Edge { number: FieldNumber, node: NodeId }
+data Edge { number: FieldNumber, target: NodeId }
 
 pub type Node {
   // The longest wanted path that the field is at or inside, or none if it's only on the way to one.
@@ -68,21 +68,26 @@ pub fn Table.compile(paths: [List<Int>]) -> Table fails BadPath {
   Table { nodes: Frozen.of(nodes) }
 }
 
-pub inline fn Table.node(self, id: NodeId) -> read Node { @nodes.value[id] }
+// This isn't a method, since the package's users would then see it.
+pub inline fn node(table: Table, id: NodeId) -> read Node { table.nodes.value[id] }
 
 // Returns the node of a field in this container.
 pub inline fn Node.child(self, number: FieldNumber) -> NodeId {
   if number < direct_numbers { return @direct[number] }
   at = @sorted.partition_point(edge => edge.number < number)
-  if @sorted.get(at) is some(edge) and edge.number == number { edge.node } else { @unlisted }
+  if @sorted.get(at) is some(edge) and edge.number == number { edge.target } else { @unlisted }
 }
 
 fn leaf(path: Size?, unlisted: NodeId) -> Node {
   Node { path, direct: [unlisted; direct_numbers], sorted: [], unlisted }
 }
 
-fn Node.link(edit self, number: FieldNumber, node: NodeId) {
-  if number < direct_numbers { @direct[number] = node } else { @sorted.push(Edge { number, node }) }
+fn Node.link(edit self, number: FieldNumber, target: NodeId) {
+  if number < direct_numbers {
+    @direct[number] = target
+  } else {
+    @sorted.push(Edge { number, target })
+  }
 }
 
 // One prefix of the wanted paths. Its children are positions in the list of drafts.

@@ -1,10 +1,10 @@
 fn walk(table: Table, numbers: [Int]) -> NodeId {
   var id = root
-  for number in numbers { id = table.node(id).child(number) }
+  for number in numbers { id = node(table, id).child(number) }
   id
 }
 
-fn path_of(table: Table, numbers: [Int]) -> Size? { table.node(walk(table, numbers)).path }
+fn path_of(table: Table, numbers: [Int]) -> Size? { node(table, walk(table, numbers)).path }
 
 test "a field belongs to the longest path that it's at or inside" {
   table = Table.compile([[2, 3, 4], [2], [7, 1]])

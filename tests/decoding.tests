@@ -1,0 +1,103 @@
+// Tests of feeding every byte.
+
+import random
+import ../nestpush { Decoder, Rejected, Table }
+import ../writer
+import ./driver { Run }
+import ./model
+import ./samples
+
+// Each generated seed is used for this many messages.
+const rounds = 20
+
+test "a valid message gives the model's fields, however it's cut" (seed: Int) {
+  var rng = random.new(seed)
+  for _ in 0..rounds {
+    message = samples.message(edit rng)
+    paths = samples.paths(edit rng)
+    expected = model.read(message, paths).outcome
+    for largest in [1, 7, 60, 10_000] {
+      expect Run.new(paths).feed(message, () => rng.below(largest + 1)) == expected
+    }
+  }
+}
+
+test "a damaged message gives the model's fields and ending, however it's cut" (seed: Int) {
+  var rng = random.new(seed)
+  for _ in 0..rounds {
+    message = samples.damaged_message(edit rng)
+    paths = samples.paths(edit rng)
+    max_depth = rng.below(7)
+    expected = model.read(message, paths, model.Options { max_depth }).outcome
+    for largest in [1, 7, 60, 10_000] {
+      expect Run.new(paths, u32(max_depth)).feed(message, () => rng.below(largest + 1)) == expected
+    }
+  }
+}
+
+test "a message that's cut short anywhere is truncated" (seed: Int) {
+  var rng = random.new(seed)
+  message = samples.message(edit rng)
+  for size in 0..min(message.size, 200) {
+    ending = Run.new([[1]]).feed(message[..size], () => 50).ending
+    expect ending == :rejected(model.Rejected { reason: :truncated, offset: size })
+  }
+}
+
+test "a child that's one byte too long is rejected by its header's last byte" {
+  // Field 1 has 10 bytes. In it are two marked containers, and then a header that leaves 6.
+  tag: u8 = each(0x05, 0x06)
+  var run = Run.new(each<List<List<Int>>>([], [[1]], [[1, 1, 1, 2]]))
+  expect run.push([0x06, 10, 0x07, 0x07, tag]) == :more
+  var fitting = copy run
+  expect fitting.push([6]) == :more
+
+  before = run.fields.size
+  expect run.push([7]) fails Rejected { reason: :overrun, offset: 4 }
+  expect run.fields.size == before
+}
+
+test "a header that itself crosses its container's end is rejected" {
+  expect Run.new([[1]]).push([0x06, 2, 0x04, 0x81]) fails Rejected { reason: :overrun, offset: 2 }
+  expect Run.new([[1]]).push([0x06, 1, 0x04, 1, 0]) fails Rejected { reason: :overrun, offset: 2 }
+}
+
+test "a length near 2^63 or 2^64 doesn't wrap around" {
+  var header = List<u8>()
+  writer.begin_counted(edit header, 1, each(u64(1) << 62, u64(1) << 63, u64.max_value()))
+  expect Run.new([]).push(header) fails Rejected { reason: :overrun, offset: 0 }
+}
+
+test "end markers and tags that make no sense are rejected" {
+  expect Run.new([]).push([0x06, 1, 0x07]) fails Rejected { reason: :unclosed, offset: 3 }
+  expect Run.new([]).push([0x07, 0x06, 1, 0x00]) fails Rejected { reason: :stray_end, offset: 3 }
+  expect Run.new([]).push([0x04, 1, each(1, 2, 3)]) fails Rejected { reason: :bad_tag, offset: 2 }
+}
+
+test "containers nest 64 deep by default, with a bytes field in the last" {
+  var decoder = Decoder.new(Table.compile([]))
+  expect decoder.push(List.filled(64, u8(0x07)) + [0x05, 2, 'h'], _ => {}) == :more
+  expect decoder.push(['i', 0x07], _ => {}) fails Rejected { reason: :too_deep, offset: 68 }
+}
+
+test "bytes after the message are left for the caller" {
+  var run = Run.new([[1]])
+  expect run.push([0x04, 5, 0x00, 0x04, 6]) == :done(3)
+  expect run.push([0x04, 7]) == :done(0)
+  expect run.fields.map(field => field.value) == [:integer(5)] and run.decoder.position == 3
+}
+
+test "a rejected message stays rejected" {
+  var run = Run.new([])
+  expect run.push([0x01]) fails Rejected { reason: :bad_tag, offset: 0 }
+  expect run.push([0x00]) fails Rejected { reason: :bad_tag, offset: 0 }
+  expect run.decoder.finish() fails Rejected { reason: :bad_tag, offset: 0 }
+}
+
+data Full {}
+
+test "the caller's own failure passes through, and ends the decoding" {
+  var decoder = Decoder.new(Table.compile([[1]]))
+  expect decoder.push([0x04, 5, 0x04, 6], _ => fail Full {}) fails Full {}
+  expect decoder.push([0x00], _ => {}) fails Rejected { reason: :interrupted, offset: 0 }
+}
