@@ -36,6 +36,7 @@ pub fn Piece.is_last(self) -> Bool { @at + @data.size == @total }
 // What the decoder asks for after a chunk.
 pub type Request =
   | more              // Push the bytes that come next.
+  | skip(Offset)      // The same, but up to this many of them may be left out, by calling `skip`.
   | done(used: Size)  // The message ended after this many bytes of the chunk.
 
 pub type Reason =
@@ -78,6 +79,9 @@ data Frame {
   // A marked container takes its parent's end. So no frame ends after one that encloses it, and a
   // child that fits the innermost frame fits them all.
   end: Offset,
+
+  // The depth of the outermost frame around or at this one that may be skipped, or 0 for none.
+  skip_depth: Size,
 }
 
 type Status = reading | done | rejected(Rejected)
@@ -109,14 +113,56 @@ pub fn Decoder.new(table: Table, max_depth: u32 = default_max_depth) -> Decoder 
     offset: 0,
     start: 0,
     end: max_message_size,
+    skip_depth: 0,
   }
 
   Decoder { table, stack: List.filled(Int(max_depth) + 2, message) }
 }
 
 // Decodes the next chunk, which may have any size, and calls `visit` with each wanted field in it.
-// Every header is checked. Once a call has failed, all later ones fail too.
+// Every header is checked, even in unwanted containers. Once a call has failed, all later ones do.
 pub fn Decoder.push<E>(edit self, chunk: [u8], visit: fn(Field) fails E) -> Request
+    fails Rejected | E {
+  @decode(chunk, false, visit)
+}
+
+// Like `push`, but it honors skip requests itself as far as the chunk goes. That's faster, and
+// gives the same fields for a valid message, but misses damage inside unwanted counted containers.
+pub fn Decoder.skim<E>(edit self, chunk: [u8], visit: fn(Field) fails E) -> Request
+    fails Rejected | E {
+  if @skippable() > 0 { @skip(0) }
+  @decode(chunk, true, visit)
+}
+
+// Returns how many of the next bytes may be left out. They reach to the end of the outermost
+// unwanted counted container or bytes field that the decoder is in.
+pub fn Decoder.skippable(self) -> Offset {
+  skip_depth = @stack[@depth].skip_depth
+  if @status is :reading and skip_depth > 0 { @stack[skip_depth].end - @position } else { 0 }
+}
+
+// Tells the decoder that the next `size` bytes are being left out. If that's fewer than it offered,
+// it drops the rest unread as they're pushed.
+pub fn Decoder.skip(edit self, size: Offset) {
+  require size <= @skippable()
+
+  if @skippable() == 0 { return }
+  @depth = @stack[@depth].skip_depth
+  @stack[@depth].shape = :raw
+  @held_size = 0
+  @position += size
+}
+
+// Call this when the input has ended. It fails unless the whole message has been decoded.
+pub fn Decoder.finish(self) fails Rejected {
+  match @status {
+    :reading => fail Rejected { reason: :truncated, offset: @position }
+    :done => {}
+    :rejected(rejected) => fail rejected
+  }
+}
+
+fn Decoder.decode<E>(edit self, chunk: [u8], is_skimming: Bool, visit: fn(Field) fails E) -> Request
     fails Rejected | E {
   match @status {
     :reading => {}
@@ -135,7 +181,8 @@ pub fn Decoder.push<E>(edit self, chunk: [u8], visit: fn(Field) fails E) -> Requ
       @close(visit)
     } else if at == chunk.size {
       @status = :reading
-      return :more
+      skippable = @skippable()
+      return if skippable > 0 { :skip(skippable) } else { :more }
     } else if frame.shape is :raw {
       size = min(frame.end - @position, chunk.size - at)
       piece = Piece {
@@ -149,7 +196,7 @@ pub fn Decoder.push<E>(edit self, chunk: [u8], visit: fn(Field) fails E) -> Requ
       at += size
     } else if @next_header(chunk, edit at) is some(header) {
       if header.tag != format.end_marker {
-        @begin_field(header, visit)
+        @begin_field(header, is_skimming, visit)
       } else if frame.shape is :counted {
         @reject(:stray_end, @position - header.size)
       } else if @depth > 0 {
@@ -159,15 +206,6 @@ pub fn Decoder.push<E>(edit self, chunk: [u8], visit: fn(Field) fails E) -> Requ
         return :done(at)
       }
     }
-  }
-}
-
-// Call this when the input has ended. It fails unless the whole message has been decoded.
-pub fn Decoder.finish(self) fails Rejected {
-  match @status {
-    :reading => fail Rejected { reason: :truncated, offset: @position }
-    :done => {}
-    :rejected(rejected) => fail rejected
   }
 }
 
@@ -198,7 +236,8 @@ fn Decoder.next_header(edit self, chunk: [u8], edit at: Size) -> Header? fails R
 }
 
 // Handles a header that has just been passed.
-fn Decoder.begin_field<E>(edit self, header: Header, visit: fn(Field) fails E) fails Rejected | E {
+fn Decoder.begin_field<E>(edit self, header: Header, is_skimming: Bool, visit: fn(Field) fails E)
+    fails Rejected | E {
   parent = @stack[@depth]
   offset = @position - header.size
   number = format.number_of(header.tag)
@@ -211,7 +250,7 @@ fn Decoder.begin_field<E>(edit self, header: Header, visit: fn(Field) fails E) f
 
   if header.argument > u64(parent.end - @position) { @reject(:overrun, offset) }
   end = if kind == format.marked { parent.end } else { @position + Int(header.argument) }
-  shape: Shape = match kind {
+  var shape: Shape = match kind {
     format.bytes => :raw
     format.counted => :counted
     else => :marked
@@ -224,8 +263,16 @@ fn Decoder.begin_field<E>(edit self, header: Header, visit: fn(Field) fails E) f
     return @report(node, number, offset, @depth, :bytes(Piece { data: [], at: 0, total: 0 }), visit)
   }
 
+  is_skippable = match shape {
+    :raw => paths.node(@table, node).path is none
+    :counted => node == paths.unwanted
+    :marked => false
+  }
+
+  if is_skippable and is_skimming { shape = :raw }
   @depth += 1
-  @stack[@depth] = Frame { shape, node, number, offset, start: @position, end }
+  skip_depth = if is_skippable and parent.skip_depth == 0 { @depth } else { parent.skip_depth }
+  @stack[@depth] = Frame { shape, node, number, offset, start: @position, end, skip_depth }
 }
 
 fn Decoder.close<E>(edit self, visit: fn(Field) fails E) fails E {

@@ -17,7 +17,7 @@ test "a valid message gives the model's fields, however it's cut" (seed: Int) {
     paths = samples.paths(edit rng)
     expected = model.read(message, paths).outcome
     for largest in [1, 7, 60, 10_000] {
-      expect Run.new(paths).feed(message, () => rng.below(largest + 1)) == expected
+      expect driver.outcome(message, paths, :feeds_all, largest, edit rng) == expected
     }
   }
 }
@@ -30,7 +30,8 @@ test "a damaged message gives the model's fields and ending, however it's cut" (
     max_depth = rng.below(7)
     expected = model.read(message, paths, model.Options { max_depth }).outcome
     for largest in [1, 7, 60, 10_000] {
-      expect Run.new(paths, u32(max_depth)).feed(message, () => rng.below(largest + 1)) == expected
+      expect driver.outcome(message, paths, :feeds_all, largest, edit rng, u32(max_depth))
+        == expected
     }
   }
 }
@@ -39,7 +40,7 @@ test "a message that's cut short anywhere is truncated" (seed: Int) {
   var rng = random.new(seed)
   message = samples.message(edit rng)
   for size in 0..min(message.size, 200) {
-    ending = Run.new([[1]]).feed(message[..size], () => 50).ending
+    ending = driver.outcome(message[..size], [[1]], :feeds_all, 50, edit rng).ending
     expect ending == :rejected(model.Rejected { reason: :truncated, offset: size })
   }
 }
@@ -48,9 +49,10 @@ test "a child that's one byte too long is rejected by its header's last byte" {
   // Field 1 has 10 bytes. In it are two marked containers, and then a header that leaves 6.
   tag: u8 = each(0x05, 0x06)
   var run = Run.new(each<List<List<Int>>>([], [[1]], [[1, 1, 1, 2]]))
-  expect run.push([0x06, 10, 0x07, 0x07, tag]) == :more
+  _ = run.push([0x06, 10, 0x07, 0x07, tag])
   var fitting = copy run
-  expect fitting.push([6]) == :more
+  _ = fitting.push([6])
+  expect fitting.decoder.position == 6
 
   before = run.fields.size
   expect run.push([7]) fails Rejected { reason: :overrun, offset: 4 }
@@ -76,7 +78,7 @@ test "end markers and tags that make no sense are rejected" {
 
 test "containers nest 64 deep by default, with a bytes field in the last" {
   var decoder = Decoder.new(Table.compile([]))
-  expect decoder.push(List.filled(64, u8(0x07)) + [0x05, 2, 'h'], _ => {}) == :more
+  expect decoder.push(List.filled(64, u8(0x07)) + [0x05, 2, 'h'], _ => {}) == :skip(1)
   expect decoder.push(['i', 0x07], _ => {}) fails Rejected { reason: :too_deep, offset: 68 }
 }
 

@@ -1,9 +1,20 @@
 // Runs the real decoder, and records what it does in the model's terms.
 
+import random { Rng }
 import ../nestpush { Decoder, Field, Table }
 import ./model
 
-pub type Run { pub decoder: Decoder, pub fields: List<model.Field> = [] }
+// How a caller treats skip requests. An erratic one chooses again for each chunk, between `push`
+// and `skim`, and between honoring a request wholly, in part and not at all.
+pub type Habit = feeds_all | skims | skims_and_skips | pushes_and_skips | erratic
+
+pub type Run {
+  pub decoder: Decoder,
+  pub fields: List<model.Field> = [],
+
+  // What the decoder offered to skip after each chunk. The span is empty if it offered nothing.
+  pub offers: List<model.Span> = [],
+}
 
 pub fn Run.new(paths: [List<Int>], max_depth: u32 = 64) -> Run {
   Run { decoder: Decoder.new(Table.compile(paths), max_depth) }
@@ -13,9 +24,19 @@ pub fn Run.push(edit self, chunk: [u8]) -> nestpush.Request {
   @decoder.push(chunk, field => record(edit @fields, field))
 }
 
-// Feeds every byte of the input, in chunks whose sizes come from `next_size`.
-pub fn Run.feed(take self, input: [u8], next_size: fn() -> Size) -> model.Outcome {
-  ending = @feed_all(input, next_size) catch nestpush.Rejected(rejected) {
+pub fn Run.skim(edit self, chunk: [u8]) -> nestpush.Request {
+  @decoder.skim(chunk, field => record(edit @fields, field))
+}
+
+// Feeds the input in chunks of random sizes, from 0 to `largest`.
+pub fn Run.feed(
+  edit self,
+  input: [u8],
+  habit: Habit,
+  largest: Size,
+  edit rng: Rng,
+) -> model.Outcome {
+  ending = @feed_all(input, habit, largest, edit rng) catch nestpush.Rejected(rejected) {
     reason = model.Reason.from_name(rejected.reason.name) else panic("{rejected}")
     :rejected(model.Rejected { reason, offset: rejected.offset })
   }
@@ -23,18 +44,57 @@ pub fn Run.feed(take self, input: [u8], next_size: fn() -> Size) -> model.Outcom
   model.Outcome { fields: @fields, ending }
 }
 
-fn Run.feed_all(edit self, input: [u8], next_size: fn() -> Size) -> model.Ending {
+fn Run.feed_all(
+  edit self,
+  input: [u8],
+  habit: Habit,
+  largest: Size,
+  edit rng: Rng,
+) -> model.Ending {
   var at = 0
   loop {
-    chunk = input[at..].first_items(next_size())
-    if @push(chunk) is :done(used) {
+    chunk = input[at..].first_items(rng.below(largest + 1))
+    skims = habit is :skims | :skims_and_skips or (habit is :erratic and rng.below(4) == 0)
+    request = if skims { @skim(chunk) } else { @push(chunk) }
+    if request is :done(used) {
       @decoder.finish()
       return :done(at + used)
     }
 
     if at == input.size { @decoder.finish() }
     at += chunk.size
+    offered = if request is :skip(size) { size } else { 0 }
+    @offers.push(model.Span { start: at, end: at + offered })
+    if size_to_skip(habit, min(offered, input.size - at), edit rng) is some(size) {
+      @decoder.skip(size)
+      at += size
+    }
   }
+}
+
+fn size_to_skip(habit: Habit, most: Size, edit rng: Rng) -> Size? {
+  match habit {
+    :feeds_all | :skims => none
+    :skims_and_skips | :pushes_and_skips => most
+    :erratic => match rng.below(4) {
+      0 => most
+      1 => rng.below(most + 1)
+      else => none
+    }
+  }
+}
+
+// Feeds the input to a new decoder.
+pub fn outcome(
+  input: [u8],
+  paths: [List<Int>],
+  habit: Habit,
+  largest: Size,
+  edit rng: Rng,
+  max_depth: u32 = 64,
+) -> model.Outcome {
+  var run = Run.new(paths, max_depth)
+  run.feed(input, habit, largest, edit rng)
 }
 
 // Joins a value's pieces, and checks that each starts where the last one stopped.

@@ -1,0 +1,122 @@
+// Tests of skip requests.
+
+import random
+import ../nestpush { Rejected }
+import ../writer
+import ./driver { Habit, Run }
+import ./model
+import ./samples
+
+// Each generated seed is used for this many messages.
+const rounds = 10
+
+test "honoring skips gives the same fields as feeding every byte" (seed: Int) {
+  var rng = random.new(seed)
+  for _ in 0..rounds {
+    message = samples.message(edit rng)
+    paths = samples.paths(edit rng)
+    expected = driver.outcome(message, paths, :feeds_all, 10_000, edit rng)
+    for habit in Habit.all {
+      for largest in [3, 60, 10_000] {
+        expect driver.outcome(message, paths, habit, largest, edit rng) == expected
+      }
+    }
+  }
+}
+
+test "no skip is offered over any byte of a wanted field" (seed: Int) {
+  var rng = random.new(seed)
+  for _ in 0..rounds {
+    message = samples.message(edit rng)
+    paths = samples.paths(edit rng)
+    wanted = model.read(message, paths).wanted
+    var run = Run.new(paths)
+    _ = run.feed(message, :erratic, 5, edit rng)
+    for offer in run.offers {
+      expect wanted.all(field => max(offer.start, field.start) >= min(offer.end, field.end))
+    }
+  }
+}
+
+// Otherwise a decoder that never offered a skip would pass the tests above.
+test "each offer reaches the end of the outermost field that could be skipped" (seed: Int) {
+  var rng = random.new(seed)
+  for _ in 0..rounds {
+    message = samples.message(edit rng)
+    paths = samples.paths(edit rng)
+    skippable = model.read(message, paths).skippable
+    for habit in Habit.all {
+      var run = Run.new(paths)
+      _ = run.feed(message, habit, 30, edit rng)
+      for offer in run.offers {
+        around = skippable.filter(span => span.start <= offer.start < span.end)
+        expect offer.end == (around.map(span => span.end).max() else offer.start)
+      }
+    }
+  }
+}
+
+test "skimming finds all the damage that's outside what it skips" (seed: Int) {
+  var rng = random.new(seed)
+  for _ in 0..2 * rounds {
+    message = samples.damaged_message(edit rng)
+    paths = samples.paths(edit rng)
+    max_depth = rng.below(7)
+    options = model.Options { max_depth, looks_inside_unwanted: false }
+    expected = model.read(message, paths, options).outcome
+    for habit in [Habit.skims, :skims_and_skips] {
+      for largest in [3, 60, 10_000] {
+        expect driver.outcome(message, paths, habit, largest, edit rng, u32(max_depth)) == expected
+      }
+    }
+  }
+}
+
+test "an unwanted counted container is offered as soon as its header ends" {
+  var run = Run.new([[2]])
+  expect run.push([0x06]) == :more
+  expect run.push([100]) == :skip(100)
+  run.decoder.skip(100)
+  expect run.push([0x08, 7, 0x00]) == :done(3)
+  expect run.fields.map(field => (field.offset, field.value)) == [(102, :integer(7))]
+}
+
+test "an unwanted marked container has to be read, but what's counted inside it doesn't" {
+  var run = Run.new([[2]])
+  expect run.push([0x07]) == :more
+  expect run.push([0x06, 100]) == :skip(100)
+}
+
+test "bytes are skipped where a path expected a container" {
+  expect Run.new([[1, 2]]).push([0x05, 100]) == :skip(100)
+}
+
+test "a child that's too long is rejected, and not offered as a skip" {
+  message: List<u8> = [0x06, 4, 0x07, each(0x09, 0x0a), 2]
+  expect Run.new([[1, 1, 1]]).skim(message) fails Rejected { reason: :overrun, offset: 3 }
+}
+
+test "a skip past the end of the input leaves the message truncated" {
+  var run = Run.new([])
+  expect run.push([0x05, 100]) == :skip(100)
+  run.decoder.skip(100)
+  expect run.decoder.finish() fails Rejected { reason: :truncated, offset: 102 }
+}
+
+test "a rejected message offers no skip" {
+  var run = Run.new([])
+  expect run.push([0x06, 100, 0x01]) fails Rejected { reason: :bad_tag, offset: 2 }
+  expect run.decoder.skippable() == 0
+}
+
+test "the largest message can be skipped through, and one more byte can't" {
+  // Its header takes 10 bytes, and an integer and the end marker take 3.
+  length = nestpush.max_message_size - 13
+  var header = List<u8>(), run = Run.new([[2]])
+  writer.begin_counted(edit header, 1, u64(length))
+  expect run.push(header) == :skip(length)
+  run.decoder.skip(length)
+  var longer = copy run
+  expect run.push([0x08, 7, 0x00]) == :done(3) and run.fields.size == 1
+  expect longer.push([0x08, 0x80, 7, 0x00]) fails Rejected { reason: :unclosed, .. }
+}
