@@ -1,0 +1,91 @@
+// A program that uses the package. It writes a sample message, and picks fields out of any message.
+
+import cli
+import io
+import nestpush { Decoder, Field, Table }
+import nestpush/writer
+
+// Picks fields out of a nested binary message.
+type Command =
+  // write a recording, whose video is a hole in the file
+  | sample(file: cli.File, video_bytes: VideoSize)
+  | pick(file: cli.FileOrDash, paths: List<Text>)  // print the fields at paths such as 3.1
+
+type VideoSize = Int where 0 <= it <= 1 << 50
+
+Command is cli.Cli
+
+data NotAPath { text: Text }
+
+NotAPath is Shown {
+  fn text(self) -> Text { "{@text} isn't a path such as 3.1" }
+}
+
+fn main() -> u8 {
+  command = cli.read<Command>("demo") catch e { return cli.report(e) }
+  match command {
+    :sample(file, video_bytes) => write_sample(file.path(), video_bytes)
+    :pick(file, paths) => pick(file.path(), paths)
+  }
+
+  0
+}
+
+fn pick(file: Path?, paths: [Text]) {
+  var decoder = Decoder.new(Table.compile(paths.map(parse_path)))
+  var input = io.reader_or_stdin(file), skipped = 0
+  while input.next() is some(chunk) {
+    match decoder.skim(chunk, field => Console.print("{paths[field.path]}: {describe(field)}")) {
+      :more => {}
+      :skip(size) => {
+        // If the input is too short for the skip, `finish` reports that.
+        target = Size.of(decoder.position + size) else break
+        if not input.seek(target) { break }
+        decoder.skip(size)
+        skipped += size
+      }
+      :done(_) => break
+    }
+  }
+
+  decoder.finish()
+  Console.print("skipped {skipped.with_commas()} of {decoder.position.with_commas()} bytes")
+}
+
+fn parse_path(text: Text) -> List<Int> {
+  text.split('.').map(part => part.to_int() else fail NotAPath { text })
+}
+
+fn describe(field: Field) -> Text {
+  match field.value {
+    :integer(n) => "field {field.number} is {n}"
+    :bytes(piece) => {
+      // The bytes could be anything, so they're escaped.
+      shown =
+        piece.data.first_items(32).percent_encode(ascii_set_where(c => c is ' '..='~' and c != '%'))
+      "field {field.number} has {piece.data.size} of its {piece.total} bytes: {shown}"
+    }
+    :begin => "field {field.number} begins"
+    :end => "field {field.number} ends"
+  }
+}
+
+// Field 1 is a title, 2 is a track with the video in it, and 3 is a summary.
+fn write_sample(path: Path, video_bytes: VideoSize) {
+  var video_header = List<u8>(), head = List<u8>(), tail = List<u8>()
+  writer.begin_bytes(edit video_header, 1, u64(video_bytes))
+  writer.bytes(edit head, 1, "Otters at dawn")
+  writer.begin_counted(edit head, 2, u64(video_header.size + video_bytes))
+  head.extend(video_header)
+
+  writer.begin_marked(edit tail, 3)
+  writer.integer(edit tail, 1, 86_400)
+  writer.bytes(edit tail, 2, "river camera")
+  writer.end(edit tail)
+  writer.end(edit tail)
+
+  io.save(path, head)
+  file = io.open_to_write(path)
+  file.write_at(head.size + video_bytes, tail)
+  file.close()
+}

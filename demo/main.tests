@@ -1,0 +1,39 @@
+import server/scenarios { CommandResult, read_file_bytes, run_command, write_file }
+
+test "the demo picks three fields from its sample, and seeks over the video" with scenarios {
+  scenarios.run(main, autostart: false, () => {
+    expect run_command("sample otters.bin 100000") == CommandResult {}
+    expect run_command("pick otters.bin 1 3.1 3.2").stdout == """
+      1: field 1 has 14 of its 14 bytes: Otters at dawn
+      3.1: field 1 is 86400
+      3.2: field 2 has 12 of its 12 bytes: river camera
+      skipped 95,928 of 100,045 bytes
+
+      """
+  })
+}
+
+test "the demo fails on a file that ends in the video" with scenarios {
+  scenarios.run(main, autostart: false, () => {
+    _ = run_command("sample otters.bin 100000")
+    whole = read_file_bytes("otters.bin") else panic("the sample wasn't written")
+    write_file("short.bin", whole[..50_000])
+    result = run_command("pick short.bin 3.1")
+    expect result.exit_code == 1 and result.stderr.contains("unfinished")
+  })
+}
+
+test "the demo refuses a bad path" with scenarios {
+  scenarios.run(main, autostart: false, () => {
+    result = run_command("pick otters.bin 3.x")
+    expect result.exit_code == 1 and result.stderr.contains("3.x isn't a path")
+  })
+}
+
+test "the demo fails on a length that no file could have" with scenarios {
+  scenarios.run(main, autostart: false, () => {
+    write_file("huge.bin", [0x05, 0xff, 0x20, 0, 0, 0, 0, 0, 0, 0])
+    result = run_command("pick huge.bin 3.1")
+    expect result.exit_code == 1 and result.stderr.contains("unfinished")
+  })
+}
