@@ -1,5 +1,7 @@
 // The format's varints and headers. README.md describes the whole format.
 
+import hint
+
 // The largest field number whose tag fits in 64 bits.
 pub const max_field_number = (1 << 62) - 1
 
@@ -45,6 +47,26 @@ pub inline fn read_header(input: [u8], at: Size) -> Header {
 
   (argument, argument_size) = read_varint(input, at + tag_size)
   Header { tag, argument, size: tag_size + argument_size }
+}
+
+// The start of a header that a chunk ended in. It's empty between headers.
+pub type PartialHeader { buffer: [u8; max_header_size], pub readonly size: Size }
+  where size < max_header_size
+
+pub fn PartialHeader.new() -> PartialHeader {
+  PartialHeader { buffer: [0; max_header_size], size: 0 }
+}
+
+// Returns the header if the input completes it. Otherwise it holds on to all of the input.
+pub fn PartialHeader.add(edit self, input: [u8]) -> Header? {
+  hint.no_inline()
+  added = input.first_items(max_header_size - @size)
+  available = @size + added.size
+  @buffer[@size..available].copy_from(added)
+  header = read_header(@buffer, 0)
+  is_whole = header.size <= available
+  @size = if is_whole { 0 } else { available }
+  if is_whole { header } else { none }
 }
 
 // Each 1 bit at the top of a varint's first byte stands for one more byte.

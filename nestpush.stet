@@ -3,7 +3,7 @@
 
 pub module
 
-import ./format { Header, max_header_size }
+import ./format { PartialHeader, max_header_size }
 import ./paths { NodeId }
 
 pub type Table = paths.Table
@@ -99,9 +99,7 @@ pub type Decoder {
   stack: List<Frame>,
   depth: Size = 0,
 
-  // The start of a header that the last chunk ended in.
-  held: [u8; max_header_size] = [0; max_header_size],
-  held_size: Size = 0,
+  held: PartialHeader = PartialHeader(),
 }
 
 // This allocates the stack, which has room for max_depth containers inside one another.
@@ -149,7 +147,7 @@ pub fn Decoder.skip(edit self, size: Offset) {
   if @skippable() == 0 { return }
   @depth = @stack[@depth].skip_depth
   @stack[@depth].shape = :raw
-  @held_size = 0
+  @held = PartialHeader()
   @position += size
 }
 
@@ -162,8 +160,13 @@ pub fn Decoder.finish(self) fails Rejected {
   }
 }
 
-fn Decoder.decode<E>(edit self, chunk: [u8], is_skimming: Bool, visit: fn(Field) fails E) -> Request
-    fails Rejected | E {
+// While a chunk is being decoded, `position` stays at its start, and `at` is the place in it.
+inline fn Decoder.decode<E>(
+  edit self,
+  chunk: [u8],
+  is_skimming: Bool,
+  visit: fn(Field) fails E,
+) -> Request fails Rejected | E {
   match @status {
     :reading => {}
     :done => return :done(0)
@@ -175,107 +178,133 @@ fn Decoder.decode<E>(edit self, chunk: [u8], is_skimming: Bool, visit: fn(Field)
 
   var at: Size = 0
   loop {
-    frame = @stack[@depth]
-    if @position == frame.end {
-      if frame.shape is :marked { @reject(:unclosed, @position) }
-      @close(visit)
-    } else if at == chunk.size {
-      @status = :reading
-      skippable = @skippable()
-      return if skippable > 0 { :skip(skippable) } else { :more }
-    } else if frame.shape is :raw {
-      size = min(frame.end - @position, chunk.size - at)
-      piece = Piece {
-        data: chunk[at..at + size],
-        at: @position - frame.start,
-        total: frame.end - frame.start,
-      }
+    step = if @stack[@depth].shape is :raw {
+      @read_raw(chunk, edit at, visit)
+    } else {
+      @read_fields(chunk, edit at, is_skimming, visit)
+    }
 
-      @report(frame.node, frame.number, frame.offset, @depth - 1, :bytes(piece), visit)
-      @position += size
-      at += size
-    } else if @next_header(chunk, edit at) is some(header) {
-      if header.tag != format.end_marker {
-        @begin_field(header, is_skimming, visit)
-      } else if frame.shape is :counted {
-        @reject(:stray_end, @position - header.size)
-      } else if @depth > 0 {
-        @close(visit)
-      } else {
+    match step {
+      :opened => {}
+      :starved => break
+      :closed if @depth > 0 => @close(visit)
+      :closed => {
+        @position += at
         @status = :done
         return :done(at)
       }
     }
   }
+
+  @position += chunk.size
+  @status = :reading
+  skippable = @skippable()
+  if skippable > 0 { :skip(skippable) } else { :more }
 }
 
-fn Decoder.reject(edit self, reason: Reason, offset: Offset) -> never fails Rejected {
-  rejected = Rejected { reason, offset }
-  @status = :rejected(rejected)
-  fail rejected
+// Why the reading of a frame stopped: a child was opened, the frame ended, or the chunk did.
+type Step = opened | closed | starved
+
+inline fn Decoder.read_raw<E>(self, chunk: [u8], edit at: Size, visit: fn(Field) fails E) -> Step
+    fails E {
+  frame = @stack[@depth]
+  end = frame.end - @position
+  data = chunk[at..min(end, chunk.size)]
+  if not data.is_empty() {
+    piece = Piece { data, at: @position + at - frame.start, total: frame.end - frame.start }
+    @report(frame.node, frame.number, frame.offset, @depth - 1, :bytes(piece), visit)
+  }
+
+  at += data.size
+  if at == end { :closed } else { :starved }
 }
 
-// Moves past the next header. If the chunk ends first, it holds on to the part that has come, and
-// returns none.
-fn Decoder.next_header(edit self, chunk: [u8], edit at: Size) -> Header? fails Rejected {
-  offset = @position - @held_size
-  copied = min(max_header_size - @held_size, chunk.size - at)
-  @held[@held_size..@held_size + copied].copy_from(chunk[at..at + copied])
-  header = format.read_header(@held, 0)
-  is_whole = header.size <= @held_size + copied
+// This is the hot loop. A field that's dealt with inside the chunk never touches the stack.
+inline fn Decoder.read_fields<E>(
+  edit self,
+  chunk: [u8],
+  edit at: Size,
+  is_skimming: Bool,
+  visit: fn(Field) fails E,
+) -> Step fails Rejected | E {
+  base = @position
+  end = @stack[@depth].end - base
+  container = paths.node(@table, @stack[@depth].node)
+  while at < end {
+    // A header that began in an earlier chunk starts at a negative place.
+    start = at - @held.size
+    header = if @held.size == 0 and at + max_header_size <= chunk.size {
+      format.read_header(chunk, at)
+    } else if @held.add(chunk[at..]) is some(joined) {
+      joined
+    } else {
+      if chunk.size >= end { @reject(:overrun, base + start) }
+      return :starved
+    }
 
-  // An unfinished header needs at least one more byte. Its size can't be trusted beyond that.
-  needed = if is_whole { header.size } else { @held_size + copied + 1 }
-  if needed > @stack[@depth].end - offset { @reject(:overrun, offset) }
+    offset = base + start
+    if start + header.size > end { @reject(:overrun, offset) }
+    at = start + header.size
 
-  used = if is_whole { header.size - @held_size } else { copied }
-  at += used
-  @position += used
-  @held_size = if is_whole { 0 } else { @held_size + copied }
-  if is_whole { header } else { none }
+    number = format.number_of(header.tag)
+    if number == 0 {
+      if header.tag != format.end_marker { @reject(:bad_tag, offset) }
+      if @stack[@depth].shape is :counted { @reject(:stray_end, offset) }
+      return :closed
+    }
+
+    node = container.child(number)
+    kind = format.kind_of(header.tag)
+    if kind == format.integer {
+      @report(node, number, offset, @depth, :integer(header.argument), visit)
+      continue
+    }
+
+    if header.argument > u64(end - at) { @reject(:overrun, offset) }
+    length = Int(header.argument)
+    if kind != format.bytes and @depth + 2 == @stack.size { @reject(:too_deep, offset) }
+    is_raw =
+      kind == format.bytes or (is_skimming and kind == format.counted and node == paths.unwanted)
+    if is_raw and at + length <= chunk.size {
+      piece = Piece { data: chunk[at..at + length], at: 0, total: length }
+      @report(node, number, offset, @depth, :bytes(piece), visit)
+      at += length
+      continue
+    }
+
+    shape: Shape = if is_raw { :raw } else if kind == format.counted { :counted } else { :marked }
+    child_end = if shape is :marked { end } else { at + length }
+    @open(
+      Frame { shape, node, number, offset, start: base + at, end: base + child_end, skip_depth: 0 },
+      visit,
+    )
+    return :opened
+  }
+
+  if @stack[@depth].shape is :marked { @reject(:unclosed, base + at) }
+  :closed
 }
 
-// Handles a header that has just been passed.
-fn Decoder.begin_field<E>(edit self, header: Header, is_skimming: Bool, visit: fn(Field) fails E)
-    fails Rejected | E {
-  parent = @stack[@depth]
-  offset = @position - header.size
-  number = format.number_of(header.tag)
-  kind = format.kind_of(header.tag)
-  if number == 0 { @reject(:bad_tag, offset) }
-  node = paths.node(@table, parent.node).child(number)
-  if kind == format.integer {
-    return @report(node, number, offset, @depth, :integer(header.argument), visit)
+inline fn Decoder.open<E>(edit self, frame: Frame, visit: fn(Field) fails E) fails E {
+  if frame.shape is not :raw {
+    @report(frame.node, frame.number, frame.offset, @depth, :begin, visit)
   }
 
-  if header.argument > u64(parent.end - @position) { @reject(:overrun, offset) }
-  end = if kind == format.marked { parent.end } else { @position + Int(header.argument) }
-  var shape: Shape = match kind {
-    format.bytes => :raw
-    format.counted => :counted
-    else => :marked
-  }
-
-  if shape is not :raw {
-    if @depth + 2 == @stack.size { @reject(:too_deep, offset) }
-    @report(node, number, offset, @depth, :begin, visit)
-  } else if end == @position {
-    return @report(node, number, offset, @depth, :bytes(Piece { data: [], at: 0, total: 0 }), visit)
-  }
-
-  is_skippable = match shape {
-    :raw => paths.node(@table, node).path is none
-    :counted => node == paths.unwanted
+  is_skippable = match frame.shape {
+    :raw => paths.node(@table, frame.node).path is none
+    :counted => frame.node == paths.unwanted
     :marked => false
   }
 
-  if is_skippable and is_skimming { shape = :raw }
+  outer = @stack[@depth].skip_depth
   @depth += 1
-  skip_depth = if is_skippable and parent.skip_depth == 0 { @depth } else { parent.skip_depth }
-  @stack[@depth] = Frame { shape, node, number, offset, start: @position, end, skip_depth }
+  @stack[@depth] = Frame {
+    ..frame,
+    skip_depth: if outer == 0 and is_skippable { @depth } else { outer },
+  }
 }
 
-fn Decoder.close<E>(edit self, visit: fn(Field) fails E) fails E {
+inline fn Decoder.close<E>(edit self, visit: fn(Field) fails E) fails E {
   frame = @stack[@depth]
   @depth -= 1
   if frame.shape is not :raw {
@@ -284,7 +313,7 @@ fn Decoder.close<E>(edit self, visit: fn(Field) fails E) fails E {
 }
 
 // Passes a field to `visit` if it's wanted.
-fn Decoder.report<E>(
+inline fn Decoder.report<E>(
   self,
   node: NodeId,
   number: Int,
@@ -293,7 +322,14 @@ fn Decoder.report<E>(
   value: Value,
   visit: fn(Field) fails E,
 ) fails E {
+  if node == paths.unwanted { return }
   path = paths.node(@table, node).path else return
   parent = if parent_depth > 0 { some(@stack[parent_depth].offset) } else { none }
   visit(Field { path, number, offset, parent, value })
+}
+
+fn Decoder.reject(edit self, reason: Reason, offset: Offset) -> never fails Rejected {
+  rejected = Rejected { reason, offset }
+  @status = :rejected(rejected)
+  fail rejected
 }
