@@ -1,5 +1,6 @@
 // The format's varints and headers. README.md describes the whole format.
 
+import arrays
 import hint
 
 // The largest field number whose tag fits in 64 bits.
@@ -70,7 +71,11 @@ pub fn PartialHeader.add(edit self, input: [u8]) -> Header? {
 }
 
 // Each 1 bit at the top of a varint's first byte stands for one more byte.
-pub inline fn varint_size(first: u8) -> VarintSize { 9 - u64(~first).bit_width() }
+const varint_sizes: [VarintSize; 256] =
+  arrays.filled_by(first => u8(255 - first).leading_zeros() + 1)
+
+// The next header's position waits on this, and a lookup has less latency than counting the bits.
+pub inline fn varint_size(first: u8) -> VarintSize { varint_sizes[first] }
 
 pub inline fn read_varint(input: [u8], at: Size) -> (u64, VarintSize) {
   require at + max_varint_size <= input.size

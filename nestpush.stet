@@ -230,7 +230,11 @@ inline fn Decoder.read_fields<E>(
   base = @position
   end = @stack[@depth].end - base
   container = paths.node(@table, @stack[@depth].node)
-  while at < end {
+  skips_counted = is_skimming and @depth + 2 < @stack.size
+  loop {
+    if @held.size == 0 { at = pass_unwanted(chunk, at, end, container, skips_counted) }
+    if at == end { break }
+
     // A header that began in an earlier chunk starts at a negative place.
     start = at - @held.size
     header = if @held.size == 0 and at + max_header_size <= chunk.size {
@@ -283,6 +287,39 @@ inline fn Decoder.read_fields<E>(
 
   if @stack[@depth].shape is :marked { @reject(:unclosed, base + at) }
   :closed
+}
+
+// Moves past a run of the commonest unwanted fields, which have one-byte tags and lie well inside
+// the chunk. It stops at anything else, including damage, and leaves that to `read_fields`.
+inline fn pass_unwanted(
+  chunk: [u8],
+  from: Size,
+  end: Int,
+  container: paths.Node,
+  skips_counted: Bool,
+) -> Size {
+  stop = min(end, chunk.size - format.max_varint_size)
+  var at = from
+  while at < stop {
+    tag = u64(chunk[at])
+    number = format.number_of(tag)
+    if not 1 <= number < paths.direct_numbers or container.child(number) != paths.unwanted { break }
+    kind = format.kind_of(tag)
+    first = chunk[at + 1]
+    next = if kind == format.integer {
+      at + 1 + format.varint_size(first)
+    } else if first < 0x80
+        and (kind == format.bytes or (kind == format.counted and skips_counted)) {
+      at + 2 + Int(first)
+    } else {
+      break
+    }
+
+    if next > stop { break }
+    at = next
+  }
+
+  at
 }
 
 inline fn Decoder.open<E>(edit self, frame: Frame, visit: fn(Field) fails E) fails E {
