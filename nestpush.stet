@@ -101,6 +101,13 @@ pub type Decoder {
 
   held: PartialHeader = PartialHeader(),
 }
+  // No open field ends after one that encloses it, and the decoder hasn't passed the end of any.
+  claim @depth < @stack.size and @position <= @stack[@depth].end
+  claim every inner in 0..=@depth {
+    every outer in 0..inner { @stack[inner].end <= @stack[outer].end }
+  }
+
+  claim every index in 0..=@depth { @stack[index].skip_depth <= index }
 
 // This allocates the stack, which has room for max_depth containers inside one another.
 pub fn Decoder.new(table: Table, max_depth: u32 = default_max_depth) -> Decoder {
@@ -178,6 +185,8 @@ inline fn Decoder.decode<E>(
 
   var at: Size = 0
   loop {
+    invariant @is_inside(chunk, at)
+
     step = if @stack[@depth].shape is :raw {
       @read_raw(chunk, edit at, visit)
     } else {
@@ -202,11 +211,19 @@ inline fn Decoder.decode<E>(
   if skippable > 0 { :skip(skippable) } else { :more }
 }
 
+spec fn Decoder.is_inside(self, chunk: [u8], at: Int) -> Bool {
+  at <= chunk.size and @position + at <= @stack[@depth].end
+}
+
 // Why the reading of a frame stopped: a child was opened, the frame ended, or the chunk did.
 type Step = opened | closed | starved
 
 inline fn Decoder.read_raw<E>(self, chunk: [u8], edit at: Size, visit: fn(Field) fails E) -> Step
     fails E {
+  proved require @is_inside(chunk, at)
+  claim @is_inside(chunk, at)
+  claim if succeeds and result is :starved { @position + chunk.size <= @stack[@depth].end }
+
   frame = @stack[@depth]
   end = frame.end - @position
   data = chunk[at..min(end, chunk.size)]
@@ -227,11 +244,18 @@ inline fn Decoder.read_fields<E>(
   is_skimming: Bool,
   visit: fn(Field) fails E,
 ) -> Step fails Rejected | E {
+  proved require @is_inside(chunk, at)
+  claim @position == old @position
+  claim if succeeds { @is_inside(chunk, at) }
+  claim if succeeds and result is :starved { @position + chunk.size <= @stack[@depth].end }
+
   base = @position
   end = @stack[@depth].end - base
   container = paths.node(@table, @stack[@depth].node)
   skips_counted = is_skimming and @depth + 2 < @stack.size
   loop {
+    invariant @is_inside(chunk, at) and @position == base and @stack[@depth].end == base + end
+
     if @held.size == 0 { at = pass_unwanted(chunk, at, end, container, skips_counted) }
     if at == end { break }
 
@@ -323,6 +347,8 @@ inline fn pass_unwanted(
 }
 
 inline fn Decoder.open<E>(edit self, frame: Frame, visit: fn(Field) fails E) fails E {
+  proved require @position <= frame.end <= @stack[@depth].end
+
   if frame.shape is not :raw {
     @report(frame.node, frame.number, frame.offset, @depth, :begin, visit)
   }
