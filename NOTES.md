@@ -11,3 +11,12 @@
 4. I get every wanted value once, in order, and nothing else, however the message is cut into chunks.
 5. A message that was cut short is never taken for a whole one.
 6. No message can crash the decoder, hang it or make it use more memory.
+
+## Other rules that a user would notice
+- A path that's empty, is listed twice or has a number outside the format's range is refused.
+- If one path is inside another, each field comes out once, under the longest path that it's at or inside.
+- If a path expects a container and the message has an integer or bytes there, that field is just unwanted.
+- Unwanted bytes fields are offered as skips too. An unwanted marked container has no length, so it has to be read.
+- `max_depth` counts containers of both kinds, including one that's skipped, but not those inside that one.
+- After a rejection, every `push`, `skim` and `finish` fails in the same way. After `visit` has failed, they fail with `:interrupted`.
+- A decoder reads one message. It leaves the bytes after that alone, and later pushes return `:done(0)`.
