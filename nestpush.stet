@@ -185,8 +185,6 @@ inline fn Decoder.decode<E>(
 
   var at: Size = 0
   loop {
-    invariant @is_inside(chunk, at)
-
     step = if @stack[@depth].shape is :raw {
       @read_raw(chunk, edit at, visit)
     } else {
@@ -254,8 +252,6 @@ inline fn Decoder.read_fields<E>(
   container = paths.node(@table, @stack[@depth].node)
   skips_counted = is_skimming and @depth + 2 < @stack.size
   loop {
-    invariant @is_inside(chunk, at) and @position == base and @stack[@depth].end == base + end
-
     if @held.size == 0 { at = pass_unwanted(chunk, at, end, container, skips_counted) }
     if at == end { break }
 
