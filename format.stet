@@ -1,8 +1,5 @@
 // The format's varints and headers. README.md describes the whole format.
 
-import arrays
-import hint
-
 // The largest field number whose tag fits in 64 bits.
 pub const max_field_number = (1 << 62) - 1
 
@@ -60,7 +57,6 @@ pub fn PartialHeader.new() -> PartialHeader {
 
 // Returns the header if the input completes it. Otherwise it holds on to all of the input.
 pub fn PartialHeader.add(edit self, input: [u8]) -> Header? {
-  hint.no_inline()
   added = input.first_items(max_header_size - @size)
   available = @size + added.size
   @buffer[@size..available].copy_from(added)
@@ -71,8 +67,13 @@ pub fn PartialHeader.add(edit self, input: [u8]) -> Header? {
 }
 
 // Each 1 bit at the top of a varint's first byte stands for one more byte.
-const varint_sizes: [VarintSize; 256] =
-  arrays.filled_by(first => u8(255 - first).leading_zeros() + 1)
+const varint_sizes: [VarintSize; 256] = count_varint_sizes()
+
+fn count_varint_sizes() -> [VarintSize; 256] {
+  var sizes: [VarintSize; 256] = [1; 256]
+  for first in 0..256 { sizes[first] = u8(255 - first).leading_zeros() + 1 }
+  sizes
+}
 
 // The next header's position waits on this, and a lookup has less latency than counting the bits.
 pub inline fn varint_size(first: u8) -> VarintSize { varint_sizes[first] }
