@@ -74,7 +74,7 @@ A **field** starts with a tag, which is the varint `number * 4 + kind`. Numbers 
 A field's **header** is its tag and the varint after it, if there is one. A **message** is fields and then the end marker, in at most 2^62 bytes.
 
 ## Speed
-bench/main.stet times messages that are dense with small fields, which is the slow case, since a long value or a skip takes the same time whatever its size. These are for messages of 30 GB, in 64 KB chunks, on one 2 GHz Xeon core. The whole run used under 14 MB of memory.
+bench/main.stet times messages that are dense with small fields, which is the slow case, since the decoder never looks at the bytes of a long value. These are for messages of 30 GB, in 64 KB chunks, on one 2 GHz Xeon core. The whole run used under 14 MB of memory.
 
 | Message | `push` | `skim` |
 |-|-:|-:|
