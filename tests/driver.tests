@@ -14,6 +14,9 @@ pub type Run {
 
   // What the decoder offered to skip after each chunk. The span is empty if it offered nothing.
   pub offers: List<model.Span> = [],
+
+  // Where the caller skimmed or skipped, in order.
+  pub lapses: List<model.Span> = [],
 }
 
 pub fn Run.new(paths: [List<Int>], max_depth: u32 = 64) -> Run {
@@ -55,6 +58,7 @@ fn Run.feed_all(
   loop {
     chunk = input[at..].first_items(rng.below(largest + 1))
     skims = habit is :skims | :skims_and_skips or (habit is :erratic and rng.below(4) == 0)
+    if skims { @lapses.push(model.Span { start: at, end: at + chunk.size }) }
     request = if skims { @skim(chunk) } else { @push(chunk) }
     if request is :done(used) {
       @decoder.finish()
@@ -66,6 +70,7 @@ fn Run.feed_all(
     offered = if request is :skip(size) { size } else { 0 }
     @offers.push(model.Span { start: at, end: at + offered })
     if size_to_skip(habit, min(offered, input.size - at), edit rng) is some(size) {
+      @lapses.push(model.Span { start: at, end: at })
       @decoder.skip(size)
       at += size
     }

@@ -20,7 +20,9 @@ pub data Reading {
   skippable: List<Span>,  // The contents of every unwanted bytes field and counted container.
 }
 
-pub data Options { max_depth: Int = 64, looks_inside_unwanted: Bool = true }
+// A lapse is where the caller stopped checking: the chunk of a `skim`, or the empty span where it
+// called `skip`. An unwanted counted container is only checked up to the first lapse that it meets.
+pub data Options { max_depth: Int = 64, lapses: List<Span> = [] }
 
 type Reader {
   input: [u8],
@@ -117,7 +119,11 @@ fn Reader.read_field(edit self, place: [Int], kind: Int, offset: Int, parent: In
     if place.size > @options.max_depth { reject(:too_deep, offset) }
     if end is some(stop) and path is none and not leads_to_one {
       @skippable.push(Span { start: @at, end: stop })
-      if not @options.looks_inside_unwanted { return @pass(stop) }
+      lapse = @options.lapses.first_where(span => span.end >= @at and span.start < stop)
+      if lapse is some(span) {
+        @check_start(place, offset, max(span.start, @at), stop)
+        return @pass(stop)
+      }
     }
 
     @report(field, :begin)
@@ -128,6 +134,19 @@ fn Reader.read_field(edit self, place: [Int], kind: Int, offset: Int, parent: In
   }
 
   if path is not none { @wanted.push(Span { start: offset, end: @at }) }
+}
+
+// Looks for damage in a counted container's contents, as if the input ended at `cut`.
+fn Reader.check_start(self, place: [Int], offset: Int, cut: Int, end: Int) fails Rejected {
+  var part = Reader {
+    input: @input.first_items(cut),
+    paths: @paths,
+    options: Options { max_depth: @options.max_depth },
+    at: @at,
+    counted_ends: @counted_ends + [end],
+  }
+
+  part.read_fields(place, offset, true) catch Rejected { reason: :truncated, .. } {}
 }
 
 fn Reader.report(edit self, field: Field?, take value: Value) {

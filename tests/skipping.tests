@@ -1,6 +1,8 @@
 // Tests of skip requests.
 
 import random
+import sim
+import tasks
 import ../nestpush { Rejected }
 import ../writer
 import ./driver { Habit, Run }
@@ -62,7 +64,7 @@ test "skimming finds all the damage that's outside what it skips" (seed: Int) {
     message = samples.damaged_message(edit rng)
     paths = samples.paths(edit rng)
     max_depth = rng.below(7)
-    options = model.Options { max_depth, looks_inside_unwanted: false }
+    options = model.Options { max_depth, lapses: [model.Span { start: 0, end: message.size }] }
     expected = model.read(message, paths, options).outcome
     for habit in [Habit.skims, :skims_and_skips] {
       for largest in [3, 60, 10_000] {
@@ -70,6 +72,41 @@ test "skimming finds all the damage that's outside what it skips" (seed: Int) {
       }
     }
   }
+}
+
+test "any mix of calls finds just the damage that it didn't skim or skip" (seed: Int) {
+  var rng = random.new(seed)
+  for _ in 0..2 * rounds {
+    message = samples.damaged_message(edit rng)
+    paths = samples.paths(edit rng)
+    max_depth = rng.below(7)
+    for habit in [Habit.erratic, :pushes_and_skips] {
+      for largest in [3, 12, 60] {
+        var run = Run.new(paths, u32(max_depth))
+        outcome = run.feed(message, habit, largest, edit rng)
+        options = model.Options { max_depth, lapses: run.lapses }
+        expect outcome == model.read(message, paths, options).outcome
+      }
+    }
+  }
+}
+
+test "skim drops the rest of an unwanted container that push entered" {
+  // Field 1 has 5 bytes. The first chunk ends in its child's header, and a bad tag comes next.
+  rest: List<u8> = [0x2c, 0x01, 0x01, 0x08, 7, 0x00]
+  var run = Run.new([[2]])
+  expect run.push([0x06, 5, 0x04, 0x81]) == :skip(3)
+  var checking = copy run
+  expect checking.push(rest) fails Rejected { reason: :bad_tag, offset: 5 }
+  expect run.skim(rest) == :done(6)
+  expect run.fields.map(field => (field.offset, field.value)) == [(7, :integer(7))]
+}
+
+test "push doesn't check the rest of a container that was skimmed or partly skipped" {
+  var run = Run.new([])
+  expect run.push([0x06, 3]) == :skip(3)
+  if each(true, false) { expect run.skim([]) == :skip(3) } else { run.decoder.skip(0) }
+  expect run.push([0x01, 0x01, 0x01, 0x00]) == :done(4)
 }
 
 test "an unwanted counted container is offered as soon as its header ends" {
@@ -107,6 +144,34 @@ test "a rejected message offers no skip" {
   var run = Run.new([])
   expect run.push([0x06, 100, 0x01]) fails Rejected { reason: :bad_tag, offset: 2 }
   expect run.decoder.skippable() == 0
+}
+
+// Returns whether a skip panics after these bytes, when field 2 is wanted.
+fn skip_panics(start: [u8], size: nestpush.Offset) -> Bool {
+  tasks.isolated(() => {
+    var run = Run.new([[2]])
+    _ = run.push(start) catch _ { :more }
+    run.decoder.skip(size)
+  }) catch tasks.StopReport(stop) {
+    return stop.reason is :panic
+  }
+
+  false
+}
+
+test "a skip of more than was offered panics" {
+  sim.allow_panics(1)
+  (start, offered) = each<(List<u8>, Int)>(
+    ([], 0),               // Nothing has been read.
+    ([0x06, 9, 0x04], 8),  // It's in an unwanted container.
+    ([0x0a, 9], 0),        // It's in a wanted container.
+    ([0x09, 9], 0),        // It's in wanted bytes.
+    ([0x06, 9, 0x01], 0),  // The message was rejected.
+    ([0x00], 0),           // The message has ended.
+  )
+
+  expect not skip_panics(start, offered)
+  expect skip_panics(start, offered + 1)
 }
 
 test "the largest message can be skipped through, and one more byte can't" {
