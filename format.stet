@@ -1,5 +1,7 @@
 // The format's varints and headers. README.md describes the whole format.
 
+import ./rules/headers
+
 // The largest field number whose tag fits in 64 bits.
 pub const max_field_number = (1 << 62) - 1
 
@@ -21,6 +23,10 @@ pub const end_marker: u64 = 0
 // The argument is an integer's value or the length of what follows, and 0 if there isn't one.
 pub data Header { tag: u64, argument: u64, size: HeaderSize }
 
+pub spec fn Header.meaning(self) -> headers.Header {
+  headers.Header { tag: @tag, argument: @argument, size: @size }
+}
+
 pub fn tag(number: FieldNumber, kind: u64) -> u64 {
   require kind <= marked
 
@@ -36,6 +42,7 @@ pub fn kind_of(tag: u64) -> u64 { tag & 3 }
 // no effect, and otherwise the header's size is larger than they are.
 pub inline fn read_header(input: [u8], at: Size) -> Header {
   require at + max_header_size <= input.size
+  claim headers.header(input[at..]) == result.meaning()
 
   // Most tags take one byte, and a predicted branch lets the argument's load start at once.
   (tag, tag_size) = if input[at] < 0x80 { (u64(input[at]), 1) } else { read_varint(input, at) }
@@ -51,16 +58,33 @@ pub inline fn read_header(input: [u8], at: Size) -> Header {
 pub type PartialHeader { buffer: [u8; max_header_size], pub readonly size: Size }
   where size < max_header_size
 
+pub spec fn PartialHeader.bytes(self) -> [u8] { @buffer[..@size] }
+
 pub fn PartialHeader.new() -> PartialHeader {
+  claim result.size == 0
+
   PartialHeader { buffer: [0; max_header_size], size: 0 }
 }
 
 // Returns the header if the input completes it. Otherwise it holds on to all of the input.
 pub fn PartialHeader.add(edit self, input: [u8]) -> Header? {
+  spec joined = (old self).bytes() + input
+
+  claim match result {
+    some(header) => headers.header(joined) == header.meaning() and @size == 0
+    none => headers.header(joined) is none and @bytes() == joined
+  }
+
   added = input.first_items(max_header_size - @size)
   available = @size + added.size
   @buffer[@size..available].copy_from(added)
   header = read_header(@buffer, 0)
+  proof {
+    headers.header_of_start(@buffer, available)
+    headers.header_of_start(joined, available)
+    prove @buffer[..available] == joined[..available]
+  }
+
   is_whole = header.size <= available
   @size = if is_whole { 0 } else { available }
   if is_whole { header } else { none }
@@ -76,16 +100,41 @@ fn count_varint_sizes() -> [VarintSize; 256] {
 }
 
 // The next header's position waits on this, and a lookup has less latency than counting the bits.
-pub inline fn varint_size(first: u8) -> VarintSize { varint_sizes[first] }
+pub inline fn varint_size(first: u8) -> VarintSize {
+  claim result == headers.varint_size(first)
+
+  varint_sizes[first]
+}
 
 pub inline fn read_varint(input: [u8], at: Size) -> (u64, VarintSize) {
   require at + max_varint_size <= input.size
+  claim headers.varint(input[at..]) == headers.Varint { value: result.0, size: result.1 }
 
   size = varint_size(input[at])
   if size == max_varint_size { return (input.load_be64(at + 1), size) }
 
   // The first shift drops the bits that give the size, and the second drops the later bytes.
+  proof shifts_give_value(input, at, size)
   ((input.load_be64(at) <<% size) >> (64 - 7 * size), size)
+}
+
+proof fn shifts_give_value(input: [u8], at: Size, size: Int) {
+  require at + 8 <= input.size, 1 <= size <= 8
+  claim (input.load_be64(at) <<% size) >> (64 - 7 * size)
+    == headers.varint_value(input[at..at + size])
+
+  word = input.load_be64(at)
+  loads_64(input, at)
+  big_endian_join(input[at..at + size], input[at + size..at + 8])
+  prove word == big_endian(input[at..at + 8])
+  prove word >> (64 - 8 * size) == big_endian(input[at..at + size]) by {
+    cases size
+    unfold pow256 9
+  }
+
+  prove (word <<% size) >> (64 - 7 * size) == (word >> (64 - 8 * size)) % (1 << (7 * size)) by {
+    cases size
+  }
 }
 
 // Appends a varint in as few bytes as it takes.
