@@ -2,7 +2,10 @@
 //
 // The table is a trie. A field's node depends only on its container's node and its own number.
 
+part proofs/table
+
 import ./format { FieldNumber }
+import ./rules/wanted
 
 // The field numbers below this have one-byte tags, and are looked up without a search.
 pub const direct_numbers = 32
@@ -36,36 +39,92 @@ pub type Node {
   direct: [NodeId; direct_numbers],
   sorted: List<Edge>,
   unlisted: NodeId,
+
+  // A place that's on a path has a node of its own. This is none in the nodes that the rest share.
+  place: ProofOnly<List<Int>?>,
 }
 
 // A copy shares the nodes, so many decoders can use one table.
-pub type Table { nodes: Frozen<List<Node>> }
+pub type Table { nodes: Frozen<List<Node>>, pub readonly paths: ProofOnly<List<List<Int>>> }
+  // Stepping from the root by a field's place leads to a node that says what the paths do.
+  claim stands_for(@nodes.value, @paths, root, [])
+  claim every id in 0..@nodes.value.size { has_right_children(@nodes.value, @paths, id) }
+
+// Whether a node gives the right answers for the fields at a place.
+spec fn stands_for(nodes: [Node], paths: [List<Int>], id: Int, place: [Int]) -> Bool {
+  0 <= id < nodes.size
+    and nodes[id].path == wanted.path_of(paths, place)
+    and (id == unwanted) == wanted.is_irrelevant(paths, place)
+    and nodes[id].place == if wanted.is_on_a_path(paths, place) { some(place) } else { none }
+}
+
+spec fn has_right_children(nodes: [Node], paths: [List<Int>], id: Int) -> Bool {
+  require 0 <= id < nodes.size
+
+  every number: FieldNumber {
+    match nodes[id].place {
+      some(place) => stands_for(nodes, paths, nodes[id].child(number), place + [number])
+      none => nodes[id].child(number) == id
+    }
+  }
+}
+
+// Whether the decoder may use this node for the fields at a place.
+pub spec fn is_node_for(table: Table, id: Int, place: [Int]) -> Bool {
+  opaque
+
+  claim if result {
+    0 <= id < table.nodes.value.size
+      and table.nodes.value[id].path == wanted.path_of(table.paths, place)
+      and (id == unwanted) == wanted.is_irrelevant(table.paths, place)
+  }
+
+  stands_for(table.nodes.value, table.paths, id, place)
+}
+
+pub proof fn root_is_for_message(table: Table) { claim is_node_for(table, root, []) }
+
+pub proof fn child_is_for_field(table: Table, id: NodeId, place: [Int], number: FieldNumber) {
+  require is_node_for(table, id, place)
+  claim is_node_for(table, table.nodes.value[id].child(number), place + [number])
+
+  unfold is_node_for
+  wanted.stays_off_paths(table.paths, place, number)
+}
 
 // Each path lists field numbers from the outside in. A path to a container asks for all it holds.
 pub fn Table.compile(paths: [List<Int>]) -> Table fails BadPath {
-  var nodes: List<Node> = [leaf(none, unwanted)]
+  claim succeeds == wanted.are_valid(paths)
+  claim if succeeds { result.paths == paths }
+
   drafts = draft_trie(paths)
-  for draft in drafts { nodes.push(leaf(draft.path, unwanted)) }
 
-  // A parent always comes before its children, so it has inherited its path by its own turn.
+  // After the drafts' nodes, each path has one for the unlisted fields that are inside it.
+  first_leaf = root + drafts.size
+  var nodes: List<Node> = [leaf(none, unwanted)]
   for index, draft in drafts {
-    id = root + index
-    path = nodes[id].path
-    if path is not none {
-      unlisted = nodes.size
-      nodes.push(leaf(path, unlisted))
-      nodes[id] = leaf(path, unlisted)
+    invariant nodes.size == root + index and is_leaf(nodes[unwanted], none, unwanted)
+    invariant every done in 0..index {
+      is_made_from(nodes[root + done], drafts[done], paths, first_leaf)
     }
 
-    for number, child in draft.children {
-      nodes[id].link(number, root + child)
-      if nodes[root + child].path is none { nodes[root + child].path = path }
-    }
-
-    nodes[id].sorted.sort_by(edge => edge.number)
+    // A parent always comes before its children, so it has inherited its path by now.
+    path = draft.path else nodes[draft.parent].path
+    nodes.push(branch(draft, path, if path is some(outer) { first_leaf + outer } else { unwanted }))
   }
 
-  Table { nodes: Frozen.of(nodes) }
+  for index in 0..paths.size {
+    invariant nodes.size == first_leaf + index and is_leaf(nodes[unwanted], none, unwanted)
+    invariant every done, draft in drafts {
+      is_made_from(nodes[root + done], draft, paths, first_leaf)
+    }
+
+    invariant every done in 0..index { is_leaf(nodes[first_leaf + done], done, first_leaf + done) }
+
+    nodes.push(leaf(index, nodes.size))
+  }
+
+  Table { nodes: Frozen.of(nodes), paths: proof_only(paths) }
 }
 
 // This isn't a method, since the package's users would then see it.
@@ -78,31 +137,74 @@ pub inline fn Node.child(self, number: FieldNumber) -> NodeId {
   if @sorted.get(at) is some(edge) and edge.number == number { edge.target } else { @unlisted }
 }
 
-fn leaf(path: Size?, unlisted: NodeId) -> Node {
-  Node { path, direct: [unlisted; direct_numbers], sorted: [], unlisted }
+fn leaf(path: Size?, id: NodeId) -> Node {
+  claim is_leaf(result, path, id)
+
+  Node { path, direct: [id; direct_numbers], sorted: [], unlisted: id, place: proof_only(none) }
 }
 
-fn Node.link(edit self, number: FieldNumber, target: NodeId) {
-  if number < direct_numbers {
-    @direct[number] = target
-  } else {
-    @sorted.push(Edge { number, target })
+fn branch(draft: Draft, path: Size?, unlisted: NodeId) -> Node {
+  claim result.path == path and result.place == some(draft.place)
+  claim has_children(result, draft, unlisted)
+
+  var direct = [unlisted; direct_numbers], sorted = List<Edge>()
+  for number, child in draft.children {
+    invariant every small in 0..direct_numbers {
+      _rest.has(small) or direct[small] == (draft.children.get(small) else unlisted)
+    }
+
+    invariant every edge in sorted { draft.children.get(edge.number) == edge.target }
+    invariant every large, _ in draft.children {
+      _rest.has(large) or large < direct_numbers or any edge in sorted { edge.number == large }
+    }
+
+    if number < direct_numbers {
+      direct[number] = child
+    } else {
+      sorted.push(Edge { number, target: child })
+    }
   }
+
+  sorted.sort_by(edge => edge.number)
+  prove every edge in sorted { draft.children.get(edge.number) == edge.target }
+  prove every large, _ in draft.children {
+    large < direct_numbers or any edge in sorted { edge.number == large }
+  }
+
+  prove every j in 0..sorted.size {
+    every i in 0..j { sorted[i].number <= sorted[j].number }
+  }
+
+  Node { path, direct, sorted, unlisted, place: proof_only(some(draft.place)) }
 }
 
-// One prefix of the wanted paths. Its children are positions in the list of drafts.
-data Draft { path: Size? = none, children: Map<FieldNumber, Size> = Map() }
+// One prefix of the wanted paths. The draft at position `index` becomes the node `root + index`.
+data Draft {
+  parent: NodeId,
+  path: Size? = none,
+  children: Map<FieldNumber, NodeId> = Map(),
+  place: ProofOnly<List<Int>>,
+}
 
 fn draft_trie(paths: [List<Int>]) -> List<Draft> fails BadPath {
-  var drafts: List<Draft> = [Draft {}]
+  claim succeeds == wanted.are_valid(paths)
+  claim if succeeds { is_trie(result, paths) and has_paths(result, paths) }
+
+  var drafts: List<Draft> = [Draft { parent: unwanted, place: proof_only([]) }]
   for index, path in paths {
+    invariant wanted.are_valid(paths[..index])
+    invariant is_trie(drafts, paths) and has_paths(drafts, paths[..index])
+
     if path.is_empty() { fail :empty(index) }
-    var at = 0
-    for step in path {
+    var at: Size = 0
+    for done, step in path {
+      invariant is_trie(drafts, paths) and has_paths(drafts, paths[..index])
+      invariant at < drafts.size and drafts[at].place == path[..done]
+      invariant every number in path[..done] { 1 <= number < 1 << 62 }
+      invariant every draft in drafts { draft.place.size >= done or follows(draft, path) }
+
       number = FieldNumber.of(step) else fail :bad_number(index)
-      fresh = drafts.size
-      at = drafts[at].children.get_or_insert(number, fresh)
-      if at == fresh { drafts.push(Draft {}) }
+      at = add_child(edit drafts, at, number, proof_only(paths), proof_only(paths[..index]))
     }
 
     if drafts[at].path is not none { fail :duplicate(index) }
@@ -110,4 +212,34 @@ fn draft_trie(paths: [List<Int>]) -> List<Draft> fails BadPath {
   }
 
   drafts
+}
+
+// Returns the position of a draft's child, which is added if it's new.
+fn add_child(
+  edit drafts: List<Draft>,
+  at: Size,
+  number: FieldNumber,
+  paths: ProofOnly<List<List<Int>>>,
+  earlier: ProofOnly<List<List<Int>>>,
+) -> Size {
+  proved require at < drafts.size and is_trie(drafts, paths) and has_paths(drafts, earlier)
+  proved require wanted.is_on_a_path(paths, drafts[at].place + [number])
+  claim is_trie(drafts, paths) and has_paths(drafts, earlier)
+  claim result < drafts.size and drafts[result].place == (old drafts)[at].place + [number]
+  claim drafts.size == old drafts.size
+    or (drafts.size == old drafts.size + 1 and result == old drafts.size)
+  claim every index, before in old drafts {
+    drafts[index].place == before.place
+      and every key, _ in before.children { drafts[index].children.has(key) }
+  }
+
+  claim drafts[at].children.has(number)
+
+  if drafts[at].children.get(number) is some(child) { return child - root }
+  spec place = drafts[at].place + [number]
+  prove every draft in drafts { draft.place != place }
+  prove every path in earlier { not place.is_prefix_of(path) }
+  drafts[at].children[number] = root + drafts.size
+  drafts.push(Draft { parent: root + at, place: proof_only(place) })
+  drafts.size - 1
 }
