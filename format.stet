@@ -57,6 +57,7 @@ pub inline fn read_header(input: [u8], at: Size) -> Header {
 // The start of a header that a chunk ended in. It's empty between headers.
 pub type PartialHeader { buffer: [u8; max_header_size], pub readonly size: Size }
   where size < max_header_size
+  claim headers.header(@buffer[..@size]) is none
 
 pub spec fn PartialHeader.bytes(self) -> [u8] { @buffer[..@size] }
 
@@ -66,28 +67,35 @@ pub fn PartialHeader.new() -> PartialHeader {
   PartialHeader { buffer: [0; max_header_size], size: 0 }
 }
 
-// Returns the header if the input completes it. Otherwise it holds on to all of the input.
-pub fn PartialHeader.add(edit self, input: [u8]) -> Header? {
+// Returns the header if the input completes it, and how many bytes of the input that took.
+// Otherwise it holds on to all of the input.
+pub fn PartialHeader.add(edit self, input: [u8]) -> (Header, Size)? {
   spec joined = (old self).bytes() + input
 
+  claim if result is some((_, used)) { used <= input.size }
   claim match result {
-    some(header) => headers.header(joined) == header.meaning() and @size == 0
+    some((header, used)) => headers.header(joined) == header.meaning()
+      and 0 < used
+      and old @size + used == header.size
+      and @size == 0
     none => headers.header(joined) is none and @bytes() == joined
   }
 
-  added = input.first_items(max_header_size - @size)
-  available = @size + added.size
-  @buffer[@size..available].copy_from(added)
+  before = @size
+  added = input.first_items(max_header_size - before)
+  available = before + added.size
+  @buffer[before..available].copy_from(added)
   header = read_header(@buffer, 0)
   proof {
     headers.header_of_start(@buffer, available)
     headers.header_of_start(joined, available)
+    headers.header_of_start(joined, before)
     prove @buffer[..available] == joined[..available]
   }
 
   is_whole = header.size <= available
   @size = if is_whole { 0 } else { available }
-  if is_whole { header } else { none }
+  if is_whole { (header, header.size - before) } else { none }
 }
 
 // Each 1 bit at the top of a varint's first byte stands for one more byte.

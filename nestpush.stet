@@ -3,6 +3,11 @@
 
 pub module
 
+// An importer's build checks the generic and inline functions again, and may not use the claims
+// for that. So an index or an offset that's only safe because of a claim belongs in a plain helper.
+must only panic explicitly
+must terminate
+
 import ./format { PartialHeader, max_header_size }
 import ./paths { NodeId }
 
@@ -72,6 +77,7 @@ type Shape = counted | marked | raw
 data Frame {
   shape: Shape,
   node: NodeId,
+  place: ProofOnly<List<Int>>,
   number: Int,
   offset: Offset,
   start: Offset,
@@ -100,20 +106,39 @@ pub type Decoder {
   depth: Size = 0,
 
   held: PartialHeader = PartialHeader(),
-}
+} where depth < stack.size
   // No open field ends after one that encloses it, and the decoder hasn't passed the end of any.
-  claim @depth < @stack.size and @position <= @stack[@depth].end
+  claim @position <= @stack[@depth].end
   claim every inner in 0..=@depth {
     every outer in 0..inner { @stack[inner].end <= @stack[outer].end }
   }
 
   claim every index in 0..=@depth { @stack[index].skip_depth <= index }
+  claim @stack[0].shape is :marked
+  claim every index in 0..=@depth { is_right_frame(@table, @stack, @depth, index) }
+  claim @status is not :reading or can_be_at(@stack[@depth], @held, @position)
+
+spec fn is_right_frame(table: Table, stack: [Frame], depth: Int, index: Int) -> Bool {
+  require 0 <= index <= depth < stack.size
+
+  frame = stack[index]
+  paths.is_node_for(table, frame.node, frame.place)
+    and (if frame.shape is :raw { index == depth } else { index + 2 <= stack.size })
+    and (index == 0 or stack[index - 1].start <= frame.start)
+}
+
+// Whether a position is in a frame's contents, along with any part of a header that came before it.
+spec fn can_be_at(frame: Frame, held: PartialHeader, position: Int) -> Bool {
+  frame.start + held.size <= position <= frame.end
+    and (held.size == 0 or (position < frame.end and frame.shape is not :raw))
+}
 
 // This allocates the stack, which has room for max_depth containers inside one another.
 pub fn Decoder.new(table: Table, max_depth: u32 = default_max_depth) -> Decoder {
   message = Frame {
     shape: :marked,
     node: paths.root,
+    place: proof_only([]),
     number: 0,
     offset: 0,
     start: 0,
@@ -121,6 +146,7 @@ pub fn Decoder.new(table: Table, max_depth: u32 = default_max_depth) -> Decoder 
     skip_depth: 0,
   }
 
+  proof paths.root_is_for_message(table)
   Decoder { table, stack: List.filled(Int(max_depth) + 2, message) }
 }
 
@@ -185,6 +211,10 @@ inline fn Decoder.decode<E>(
 
   var at: Size = 0
   loop {
+    invariant at <= chunk.size
+    invariant @is_inside(chunk, at)
+    decreases (chunk.size - at, @depth)
+
     step = if @stack[@depth].shape is :raw {
       @read_raw(chunk, edit at, visit)
     } else {
@@ -210,7 +240,19 @@ inline fn Decoder.decode<E>(
 }
 
 spec fn Decoder.is_inside(self, chunk: [u8], at: Int) -> Bool {
-  at <= chunk.size and @position + at <= @stack[@depth].end
+  @status is not :reading
+    and at <= chunk.size
+    and (at == 0 or @held.size == 0)
+    and can_be_at(@stack[@depth], @held, @position + at)
+}
+
+// Whether a step of `decode` left the decoder ready for the next one.
+spec fn Decoder.is_after(self, step: Step, chunk: [u8], at: Int) -> Bool {
+  match step {
+    :opened => @is_inside(chunk, at)
+    :closed => @is_inside(chunk, at) and @held.size == 0
+    :starved => can_be_at(@stack[@depth], @held, @position + chunk.size)
+  }
 }
 
 // Why the reading of a frame stopped: a child was opened, the frame ended, or the chunk did.
@@ -218,20 +260,24 @@ type Step = opened | closed | starved
 
 inline fn Decoder.read_raw<E>(self, chunk: [u8], edit at: Size, visit: fn(Field) fails E) -> Step
     fails E {
+  proved require @is_inside(chunk, at) and @stack[@depth].shape is :raw
+  claim @is_inside(chunk, at) and at >= old at
+  claim if succeeds { result is not :opened and @is_after(result, chunk, at) }
+
+  piece = @next_piece(chunk, at)
+  if not piece.data.is_empty() { deliver(@innermost_field(:bytes(piece)), visit) }
+  at += piece.data.size
+  if piece.is_last() { :closed } else { :starved }
+}
+
+// As much of the innermost frame's contents as the chunk has.
+fn Decoder.next_piece(self, chunk: [u8], at: Size) -> Piece {
   proved require @is_inside(chunk, at)
-  claim @is_inside(chunk, at)
-  claim if succeeds and result is :starved { @position + chunk.size <= @stack[@depth].end }
+  claim at + result.data.size <= chunk.size
 
   frame = @stack[@depth]
-  end = frame.end - @position
-  data = chunk[at..min(end, chunk.size)]
-  if not data.is_empty() {
-    piece = Piece { data, at: @position + at - frame.start, total: frame.end - frame.start }
-    @report(frame.node, frame.number, frame.offset, @depth - 1, :bytes(piece), visit)
-  }
-
-  at += data.size
-  if at == end { :closed } else { :starved }
+  data = chunk[at..].first_items(frame.end - @position - at)
+  Piece { data, at: @position + at - frame.start, total: frame.end - frame.start }
 }
 
 // This is the hot loop. A field that's dealt with inside the chunk never touches the stack.
@@ -242,33 +288,38 @@ inline fn Decoder.read_fields<E>(
   is_skimming: Bool,
   visit: fn(Field) fails E,
 ) -> Step fails Rejected | E {
-  proved require @is_inside(chunk, at)
-  claim @position == old @position
-  claim if succeeds { @is_inside(chunk, at) }
-  claim if succeeds and result is :starved { @position + chunk.size <= @stack[@depth].end }
+  proved require @is_inside(chunk, at) and @stack[@depth].shape is not :raw
+  claim @position == old @position and @status is not :reading
+  claim if succeeds { @is_after(result, chunk, at) }
+  claim if succeeds {
+    if result is :opened { at > old at } else { at >= old at and @depth == old @depth }
+  }
 
   base = @position
   end = @stack[@depth].end - base
   container = paths.node(@table, @stack[@depth].node)
   skips_counted = is_skimming and @depth + 2 < @stack.size
   loop {
+    invariant at <= chunk.size
+    invariant @is_inside(chunk, at) and at >= old at
+    decreases chunk.size - at
+
     if @held.size == 0 { at = pass_unwanted(chunk, at, end, container, skips_counted) }
     if at == end { break }
 
-    // A header that began in an earlier chunk starts at a negative place.
-    start = at - @held.size
-    header = if @held.size == 0 and at + max_header_size <= chunk.size {
-      format.read_header(chunk, at)
+    offset = @header_offset(at)
+    (header, used) = if @held.size == 0 and at + max_header_size <= chunk.size {
+      whole = format.read_header(chunk, at)
+      (whole, whole.size)
     } else if @held.add(chunk[at..]) is some(joined) {
       joined
     } else {
-      if chunk.size >= end { @reject(:overrun, base + start) }
+      if chunk.size >= end { @reject(:overrun, offset) }
       return :starved
     }
 
-    offset = base + start
-    if start + header.size > end { @reject(:overrun, offset) }
-    at = start + header.size
+    if at + used > end { @reject(:overrun, offset) }
+    at += used
 
     number = format.number_of(header.tag)
     if number == 0 {
@@ -278,9 +329,11 @@ inline fn Decoder.read_fields<E>(
     }
 
     node = container.child(number)
+    spec place = @stack[@depth].place + [number]
+    proof paths.child_is_for_field(@table, @stack[@depth].node, @stack[@depth].place, number)
     kind = format.kind_of(header.tag)
     if kind == format.integer {
-      @report(node, number, offset, @depth, :integer(header.argument), visit)
+      deliver(@field(node, number, offset, @depth, :integer(header.argument)), visit)
       continue
     }
 
@@ -291,22 +344,37 @@ inline fn Decoder.read_fields<E>(
       kind == format.bytes or (is_skimming and kind == format.counted and node == paths.unwanted)
     if is_raw and at + length <= chunk.size {
       piece = Piece { data: chunk[at..at + length], at: 0, total: length }
-      @report(node, number, offset, @depth, :bytes(piece), visit)
+      deliver(@field(node, number, offset, @depth, :bytes(piece)), visit)
       at += length
       continue
     }
 
     shape: Shape = if is_raw { :raw } else if kind == format.counted { :counted } else { :marked }
     child_end = if shape is :marked { end } else { at + length }
-    @open(
-      Frame { shape, node, number, offset, start: base + at, end: base + child_end, skip_depth: 0 },
-      visit,
-    )
+    @open(Frame {
+      shape,
+      node,
+      place: proof_only(place),
+      number,
+      offset,
+      start: base + at,
+      end: base + child_end,
+      skip_depth: 0,
+    })
+
+    if shape is not :raw { deliver(@innermost_field(:begin), visit) }
     return :opened
   }
 
   if @stack[@depth].shape is :marked { @reject(:unclosed, base + at) }
   :closed
+}
+
+// Where the next header starts, which may be in an earlier chunk.
+fn Decoder.header_offset(self, at: Size) -> Offset {
+  proved require can_be_at(@stack[@depth], @held, @position + at)
+
+  @position + at - @held.size
 }
 
 // Moves past a run of the commonest unwanted fields, which have one-byte tags and lie well inside
@@ -318,6 +386,8 @@ inline fn pass_unwanted(
   container: paths.Node,
   skips_counted: Bool,
 ) -> Size {
+  claim from <= result <= max(from, min(end, chunk.size))
+
   stop = min(end, chunk.size - format.max_varint_size)
   var at = from
   while at < stop {
@@ -342,12 +412,12 @@ inline fn pass_unwanted(
   at
 }
 
-inline fn Decoder.open<E>(edit self, frame: Frame, visit: fn(Field) fails E) fails E {
+fn Decoder.open(edit self, frame: Frame) {
   proved require @position <= frame.end <= @stack[@depth].end
-
-  if frame.shape is not :raw {
-    @report(frame.node, frame.number, frame.offset, @depth, :begin, visit)
-  }
+  proved require @status is not :reading and @stack[@depth].shape is not :raw
+  proved require @stack[@depth].start <= frame.start
+    and paths.is_node_for(@table, frame.node, frame.place)
+  proved require frame.shape is :raw or @depth + 2 < @stack.size
 
   is_skippable = match frame.shape {
     :raw => paths.node(@table, frame.node).path is none
@@ -364,27 +434,39 @@ inline fn Decoder.open<E>(edit self, frame: Frame, visit: fn(Field) fails E) fai
 }
 
 inline fn Decoder.close<E>(edit self, visit: fn(Field) fails E) fails E {
-  frame = @stack[@depth]
+  proved require @status is not :reading and @depth > 0
+
+  if @stack[@depth].shape is not :raw { deliver(@innermost_field(:end), visit) }
   @depth -= 1
-  if frame.shape is not :raw {
-    @report(frame.node, frame.number, frame.offset, @depth, :end, visit)
-  }
 }
 
-// Passes a field to `visit` if it's wanted.
-inline fn Decoder.report<E>(
+inline fn deliver<E>(field: Field?, visit: fn(Field) fails E) fails E {
+  if field is some(wanted) { visit(wanted) }
+}
+
+fn Decoder.innermost_field(self, value: Value) -> Field? {
+  proved require @depth > 0
+
+  frame = @stack[@depth]
+  @field(frame.node, frame.number, frame.offset, @depth - 1, value)
+}
+
+// Returns none if the field isn't wanted.
+inline fn Decoder.field(
   self,
   node: NodeId,
   number: Int,
   offset: Offset,
   parent_depth: Size,
   value: Value,
-  visit: fn(Field) fails E,
-) fails E {
-  if node == paths.unwanted { return }
-  path = paths.node(@table, node).path else return
+) -> Field? {
+  require parent_depth <= @depth
+  proved require paths.has_node(@table, node)
+
+  if node == paths.unwanted { return none }
+  path = try paths.node(@table, node).path
   parent = if parent_depth > 0 { some(@stack[parent_depth].offset) } else { none }
-  visit(Field { path, number, offset, parent, value })
+  Field { path, number, offset, parent, value }
 }
 
 fn Decoder.reject(edit self, reason: Reason, offset: Offset) -> never fails Rejected {

@@ -69,12 +69,14 @@ spec fn has_right_children(nodes: [Node], paths: [List<Int>], id: Int) -> Bool {
   }
 }
 
+pub spec fn has_node(table: Table, id: Int) -> Bool { 0 <= id < table.nodes.value.size }
+
 // Whether the decoder may use this node for the fields at a place.
 pub spec fn is_node_for(table: Table, id: Int, place: [Int]) -> Bool {
   opaque
 
   claim if result {
-    0 <= id < table.nodes.value.size
+    has_node(table, id)
       and table.nodes.value[id].path == wanted.path_of(table.paths, place)
       and (id == unwanted) == wanted.is_irrelevant(table.paths, place)
   }
@@ -128,7 +130,11 @@ pub fn Table.compile(paths: [List<Int>]) -> Table fails BadPath {
 }
 
 // This isn't a method, since the package's users would then see it.
-pub inline fn node(table: Table, id: NodeId) -> read Node { table.nodes.value[id] }
+pub fn node(table: Table, id: NodeId) -> read Node {
+  proved require has_node(table, id)
+
+  table.nodes.value[id]
+}
 
 // Returns the node of a field in this container.
 pub inline fn Node.child(self, number: FieldNumber) -> NodeId {

@@ -1,0 +1,34 @@
+#!/bin/sh
+# Adds the package to a new project, as a user would, and releases a program with its own `visit`.
+# That build checks `push` and `skim` again, and fails if one of their guards needs a long proof.
+set -eu
+
+package=$PWD
+project=$(mktemp -d)
+trap 'rm -rf "$project"' EXIT
+cd "$project"
+
+stet new . tool empty
+stet add "$package" acme/nestpush > added.txt 2>&1 || { cat added.txt; exit 1; }
+if grep -E 'unproved guard|may not terminate' added.txt; then exit 1; fi
+
+rm -f src/*.tests
+cat > src/main.stet <<'END'
+import acme/nestpush { Decoder, Table }
+
+data TooMany {}
+
+fn main() {
+  var decoder = Decoder.new(Table.compile([[1], [3, 1]])), paths = List<Int>()
+  _ = decoder.push([0x04, 5, 0x0f], field => paths.push(field.path))
+  _ = decoder.skim([0x04, 6, 0x00, 0x00], field => {
+    if paths.size > 1 { fail TooMany {} }
+    Console.print("{paths} {field.path}")
+  })
+
+  decoder.finish()
+}
+END
+
+stet release
+test "$(out/main)" = "[0] 1"
