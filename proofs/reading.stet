@@ -1,0 +1,88 @@
+// Shows what the plain reader does with many bytes at once.
+
+import ../rules/headers
+import ../rules/reader { Setup, State, read }
+
+// It doesn't matter where a message is cut into chunks.
+pub proof fn reads_in_turn(setup: Setup, state: State, first: [u8], second: [u8]) {
+  decreases (first.size, state.open.size)
+  claim read(setup, state, first + second) == read(setup, read(setup, state, first), second)
+
+  unfold read(setup, state, first + second)
+  unfold read(setup, state, first)
+  if not state.open.is_empty() {
+    if state.position >= state.inner().end {
+      reads_in_turn(setup, state.closed(), first, second)
+    } else if not first.is_empty() {
+      prove (first + second)[1..] == first[1..] + second
+      reads_in_turn(setup, reader.read_byte(setup, state, first[0]), first[1..], second)
+    }
+  }
+}
+
+// The state after these bytes of raw contents.
+pub spec fn after_raw(state: State, bytes: [u8]) -> State {
+  require not state.open.is_empty()
+
+  inner = state.inner()
+  added =
+    reader.byte_events(inner.label, bytes, state.position - inner.start, inner.end - inner.start)
+  State { ..state, position: state.position + bytes.size, events: state.events + added }
+}
+
+pub proof fn reads_raw(setup: Setup, state: State, bytes: [u8], size: Int) {
+  require not state.open.is_empty() and state.inner().shape is :raw
+  require 0 <= size <= bytes.size and state.position + size <= state.inner().end
+  decreases size
+  claim read(setup, state, bytes) == read(setup, after_raw(state, bytes[..size]), bytes[size..])
+
+  if size > 0 {
+    unfold read(setup, state, bytes)
+    next = reader.read_byte(setup, state, bytes[0])
+    reads_raw(setup, next, bytes[1..], size - 1)
+    prove bytes[1..][..size - 1] == bytes[..size][1..]
+    prove after_raw(next, bytes[1..][..size - 1]) == after_raw(state, bytes[..size])
+  }
+}
+
+// Whether the next byte belongs to a header.
+pub spec fn expects_header(state: State) -> Bool {
+  not state.open.is_empty()
+    and state.inner().shape is not :raw
+    and state.position < state.inner().end
+    and headers.header(state.held) is none
+}
+
+pub proof fn reads_header(setup: Setup, state: State, bytes: [u8]) {
+  require expects_header(state)
+  decreases bytes.size
+
+  spec offset = state.position - state.held.size
+  spec room = state.inner().end - state.position
+
+  claim match headers.header(state.held + bytes) {
+    some(header) if header.size - state.held.size <= room => {
+      used = header.size - state.held.size
+      after = State { ..state, position: state.position + used, held: [] }
+      used > 0
+        and read(setup, state, bytes)
+          == read(setup, reader.read_header(setup, after, header, offset), bytes[used..])
+    }
+    _ if bytes.size >= room => read(setup, state, bytes) == state.rejected(:overrun, offset)
+    else => read(setup, state, bytes)
+      == State { ..state, position: state.position + bytes.size, held: state.held + bytes }
+  }
+
+  unfold read(setup, state, bytes)
+  joined = state.held + bytes
+  headers.header_of_start(joined, state.held.size)
+  if not bytes.is_empty() {
+    headers.header_of_start(joined, state.held.size + 1)
+    prove joined[..state.held.size + 1] == state.held + [bytes[0]]
+    if headers.header(state.held + [bytes[0]]) is none and room > 1 {
+      next = reader.read_byte(setup, state, bytes[0])
+      prove next.held + bytes[1..] == joined
+      reads_header(setup, next, bytes[1..])
+    }
+  }
+}

@@ -1,0 +1,173 @@
+// Defines for the proofs what it means to read a message. This reader takes one byte at a time,
+// and knows nothing of chunks or of the compiled table.
+
+import ../nestpush { Reason }
+import ./headers { Header }
+import ./wanted
+
+pub spec data Setup { paths: List<List<Int>>, max_depth: Int, is_skimming: Bool = false }
+
+// Which wanted field something came from, in the terms of nestpush.Field.
+pub spec data Label { path: Int, number: Int, offset: Int, parent: Int? }
+
+// Bytes come out one at a time, so that it doesn't matter how they were cut into pieces.
+pub spec type Content = integer(Int) | byte(value: u8, at: Int, total: Int) | no_bytes | begin | end
+
+pub spec data Event { label: Label, content: Content }
+
+// What a field's contents are. Raw contents aren't read as fields.
+pub type Shape = counted | marked | raw
+
+// A field whose header has been read and whose end hasn't been reached. It has a label if it's
+// wanted. A marked container's `end` is where its space runs out.
+pub spec data Open {
+  shape: Shape,
+  place: List<Int>,
+  label: Label?,
+  may_skip: Bool,
+  offset: Int,
+  start: Int,
+  end: Int,
+}
+
+pub spec type Ending = done(size: Int) | rejected(reason: Reason, offset: Int)
+
+// Once there's an ending, only that and the events are kept.
+pub spec data State {
+  events: List<Event>,  // All that has come out so far.
+  position: Int = 0,
+  open: List<Open> = [],  // The message comes first, and the innermost field last.
+  held: List<u8> = [],    // The start of a header.
+  ending: Ending? = none,
+}
+
+pub spec fn start() -> State {
+  message = Open {
+    shape: :marked,
+    place: [],
+    label: none,
+    may_skip: false,
+    offset: 0,
+    start: 0,
+    end: 1 << 62,
+  }
+
+  State { events: [], open: [message] }
+}
+
+// Reads these bytes, and closes each field as soon as its end is reached.
+pub spec fn read(setup: Setup, state: State, bytes: [u8]) -> State {
+  opaque
+
+  decreases (bytes.size, state.open.size)
+
+  inner = state.open.last() else return state
+  if state.position >= inner.end {
+    if inner.shape is :marked { return state.rejected(:unclosed, state.position) }
+    return read(setup, state.closed(), bytes)
+  }
+
+  if bytes.is_empty() { state } else { read(setup, read_byte(setup, state, bytes[0]), bytes[1..]) }
+}
+
+pub spec fn read_byte(setup: Setup, state: State, byte: u8) -> State {
+  require not state.open.is_empty()
+
+  inner = state.inner()
+  position = state.position + 1
+  if inner.shape is :raw {
+    content = Content.byte(byte, state.position - inner.start, inner.end - inner.start)
+    return State { ..state, position, events: state.events + events(inner.label, content) }
+  }
+
+  offset = state.position - state.held.size
+  match headers.header(state.held + [byte]) {
+    some(header) => read_header(setup, State { ..state, position, held: [] }, header, offset)
+    none if position == inner.end => state.rejected(:overrun, offset)
+    none => State { ..state, position, held: state.held + [byte] }
+  }
+}
+
+// Acts on a header, which started at `offset` and has just ended.
+pub spec fn read_header(setup: Setup, state: State, header: Header, offset: Int) -> State {
+  require not state.open.is_empty()
+
+  if header.tag == 0 {
+    if state.inner().shape is :counted { return state.rejected(:stray_end, offset) }
+    if state.open.size > 1 { return state.closed() }
+    return State { events: state.events, ending: :done(state.position) }
+  }
+
+  if header.tag < 4 { return state.rejected(:bad_tag, offset) }
+  kind = header.tag % 4
+  label = label_of(setup.paths, state.open, header.tag / 4, offset)
+  if kind == 0 { return state.reported(label, :integer(header.argument)) }
+
+  field = field_of(setup, state, header, offset)
+  if field.end > state.inner().end { return state.rejected(:overrun, offset) }
+  if kind != 1 and state.open.size > setup.max_depth { return state.rejected(:too_deep, offset) }
+
+  opened = State { ..state, open: state.open + [field] }
+  if field.shape is not :raw { return opened.reported(label, :begin) }
+  if header.argument == 0 { opened.reported(label, :no_bytes) } else { opened }
+}
+
+// The bytes field or container that a header opens.
+pub spec fn field_of(setup: Setup, state: State, header: Header, offset: Int) -> Open {
+  require not state.open.is_empty()
+
+  kind = header.tag % 4
+  place = state.inner().place + [header.tag / 4]
+  label = label_of(setup.paths, state.open, header.tag / 4, offset)
+  may_skip =
+    (kind == 1 and label is none) or (kind == 2 and wanted.is_irrelevant(setup.paths, place))
+  is_raw = kind == 1 or (may_skip and setup.is_skimming)
+  shape: Shape = if is_raw { :raw } else if kind == 2 { :counted } else { :marked }
+  end = if kind == 3 { state.inner().end } else { state.position + header.argument }
+  Open { shape, place, label, may_skip, offset, start: state.position, end }
+}
+
+// The label of a field that's directly inside the last of these, or none if it isn't wanted.
+pub spec fn label_of(paths: [List<Int>], around: [Open], number: Int, offset: Int) -> Label? {
+  container = try around.last()
+  path = try wanted.path_of(paths, container.place + [number])
+  Label {
+    path,
+    number,
+    offset,
+    parent: if around.size > 1 { some(container.offset) } else { none },
+  }
+}
+
+pub spec fn events(label: Label?, content: Content) -> [Event] {
+  if label is some(found) { [Event { label: found, content }] } else { [] }
+}
+
+// The events for some bytes that start `at` bytes into a value.
+pub spec fn byte_events(label: Label?, bytes: [u8], at: Int, total: Int) -> [Event] {
+  claim label is not none or result.is_empty()
+
+  if bytes.is_empty() { return [] }
+  events(label, :byte(bytes[0], at, total)) + byte_events(label, bytes[1..], at + 1, total)
+}
+
+pub spec fn State.inner(self) -> Open {
+  require not @open.is_empty()
+
+  @open[@open.size - 1]
+}
+
+pub spec fn State.reported(self, label: Label?, content: Content) -> State {
+  State { ..self, events: @events + events(label, content) }
+}
+
+pub spec fn State.closed(self) -> State {
+  require not @open.is_empty()
+
+  outside = State { events: @events, position: @position, open: @open[..@open.size - 1] }
+  if @inner().shape is :raw { outside } else { outside.reported(@inner().label, :end) }
+}
+
+pub spec fn State.rejected(self, reason: Reason, offset: Int) -> State {
+  State { events: @events, ending: :rejected(reason, offset) }
+}
