@@ -39,7 +39,7 @@ pub spec data State {
   open: List<Open> = [],  // The message comes first, and the innermost field last.
   held: List<u8> = [],    // The start of a header.
   ending: Ending? = none,
-}
+} where ending is none or open.is_empty()
 
 pub spec fn start() -> State {
   message = Open {
@@ -151,6 +151,8 @@ pub spec fn byte_events(label: Label?, bytes: [u8], at: Int, total: Int) -> [Eve
   events(label, :byte(bytes[0], at, total)) + byte_events(label, bytes[1..], at + 1, total)
 }
 
+pub spec fn State.is_done(self) -> Bool { @ending is some(:done(_)) }
+
 pub spec fn State.inner(self) -> Open {
   require not @open.is_empty()
 
@@ -170,4 +172,35 @@ pub spec fn State.closed(self) -> State {
 
 pub spec fn State.rejected(self, reason: Reason, offset: Int) -> State {
   State { events: @events, ending: :rejected(reason, offset) }
+}
+
+// The position in `open` of the outermost field that may be skipped, or 0 if there's none.
+pub spec fn skip_depth(open: [Open]) -> Int {
+  claim result == 0 or (0 < result < open.size and open[result].may_skip)
+  claim every index in 1..open.size {
+    if open[index].may_skip { 0 < result <= index }
+  }
+
+  if open.size <= 1 { return 0 }
+  outer = skip_depth(open[..open.size - 1])
+  if outer == 0 and open[open.size - 1].may_skip { open.size - 1 } else { outer }
+}
+
+// How many of the next bytes may be left out.
+pub spec fn State.offer(self) -> Int {
+  depth = skip_depth(@open)
+  if depth > 0 { @open[depth].end - @position } else { 0 }
+}
+
+// Leaves out some bytes of the offer. The rest of it will be taken as raw contents.
+pub spec fn State.skipped(self, size: Int) -> State {
+  if @offer() == 0 { return self }
+  State { ..@given_up(skip_depth(@open)), position: @position + size }
+}
+
+// Stops reading the contents of one of the open fields as fields.
+pub spec fn State.given_up(self, depth: Int) -> State {
+  require 0 <= depth < @open.size
+
+  State { ..self, open: @open[..depth] + [Open { ..@open[depth], shape: :raw }], held: [] }
 }

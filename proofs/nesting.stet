@@ -1,0 +1,54 @@
+// Shows what's always true of the fields that the plain reader has open.
+
+import ../rules/headers { Header }
+import ../rules/reader { Open, Setup, State }
+import ../rules/wanted
+
+pub spec fn are_nested(paths: [List<Int>], open: [Open]) -> Bool {
+  (every field in open { is_sound(paths, field) }) and every inner in 0..open.size {
+    every outer in 0..inner { can_hold(paths, open[outer], open[inner]) }
+  }
+}
+
+spec fn is_sound(paths: [List<Int>], field: Open) -> Bool {
+  (field.label is none) == (wanted.path_of(paths, field.place) is none) and match field.shape {
+    :raw => not field.may_skip or field.label is none
+    :counted => not field.may_skip or wanted.is_irrelevant(paths, field.place)
+    :marked => not field.may_skip
+  }
+}
+
+// What's inside a wanted field is wanted, and what's inside one that may be skipped is irrelevant.
+spec fn can_hold(paths: [List<Int>], outer: Open, inner: Open) -> Bool {
+  inner.end <= outer.end
+    and (outer.label is none or inner.label is not none)
+    and (not outer.may_skip or wanted.is_irrelevant(paths, inner.place))
+}
+
+pub proof fn opening_stays_nested(setup: Setup, state: State, header: Header, offset: Int) {
+  require are_nested(setup.paths, state.open)
+  require not state.open.is_empty() and state.inner().shape is not :raw
+
+  spec field = reader.field_of(setup, state, header, offset)
+
+  claim if field.end <= state.inner().end and header.tag % 4 > 0 {
+    are_nested(setup.paths, state.open + [field])
+  }
+
+  wanted.stays_off_paths(setup.paths, state.inner().place, header.tag / 4)
+}
+
+pub proof fn byte_stays_nested(setup: Setup, state: State, byte: u8) {
+  require are_nested(setup.paths, state.open) and not state.open.is_empty()
+  claim are_nested(setup.paths, reader.read_byte(setup, state, byte).open)
+
+  if state.inner().shape is not :raw and headers.header(state.held + [byte]) is some(header) {
+    after = State { ..state, position: state.position + 1, held: [] }
+    opening_stays_nested(setup, after, header, state.position - state.held.size)
+  }
+}
+
+pub proof fn giving_up_stays_nested(paths: [List<Int>], state: State, depth: Int) {
+  require are_nested(paths, state.open) and 0 <= depth < state.open.size
+  claim if state.open[depth].may_skip { are_nested(paths, state.given_up(depth).open) }
+}

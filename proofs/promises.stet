@@ -1,0 +1,181 @@
+// SPEC.md's promises, as they apply to the plain reader.
+
+import ../rules/headers { Header }
+import ../rules/reader { Setup, State, read }
+import ../rules/wanted
+import ./nesting { are_nested }
+import ./reading
+
+// A child that claims more bytes than any enclosing container has left is rejected at its header.
+// The bytes may end with that header, and nothing comes out of them.
+pub proof fn overrun_is_rejected(setup: Setup, state: State, bytes: [u8], outer: Int) {
+  require are_nested(setup.paths, state.open) and reading.expects_header(state)
+  require 0 <= outer < state.open.size
+
+  spec offset = state.position - state.held.size
+
+  claim if headers.header(state.held + bytes) is some(header)
+      and offset + header.size + length_in(header) > state.open[outer].end {
+    read(setup, state, bytes) == state.rejected(:overrun, offset)
+  }
+
+  reading.reads_header(setup, state, bytes)
+  unfold read
+}
+
+// How many bytes a header says that its field has.
+pub spec fn length_in(header: Header) -> Int {
+  if header.tag >= 4 and header.tag % 4 is 1 | 2 { header.argument } else { 0 }
+}
+
+// Whatever bytes an offer covers, nothing would come out of them if they were read.
+pub proof fn offer_hides_nothing(setup: Setup, state: State, bytes: [u8]) {
+  require are_nested(setup.paths, state.open) and 0 < bytes.size <= state.offer()
+  claim read(setup, state, bytes).events == state.events
+
+  is_silent(setup, state, bytes, reader.skip_depth(state.open))
+}
+
+// If the rest of a message is valid, it gives the same events and ending after a skip of any size
+// that was offered.
+pub proof fn skip_changes_nothing(setup: Setup, state: State, rest: [u8], size: Int) {
+  require are_nested(setup.paths, state.open) and read(setup, state, rest).is_done()
+  require 0 <= size <= state.offer()
+  claim size <= rest.size
+    and read(setup, state.skipped(size), rest[size..]) == read(setup, state, rest)
+
+  if state.offer() > 0 {
+    depth = reader.skip_depth(state.open)
+    giving_up_changes_nothing(setup, state, rest, depth)
+    reading.reads_raw(setup, state.given_up(depth), rest, min(size, rest.size))
+    if size > rest.size {
+      unfold read(setup, reading.after_raw(state.given_up(depth), rest), [])
+    }
+  }
+}
+
+// The same is true after a chunk has been skimmed.
+pub proof fn skim_changes_nothing(setup: Setup, state: State, chunk: [u8], rest: [u8]) {
+  require are_nested(setup.paths, state.open) and read(setup, state, chunk + rest).is_done()
+  decreases (chunk.size, state.open.size)
+
+  spec skimming = Setup { ..setup, is_skimming: true }
+
+  claim read(setup, read(skimming, state, chunk), rest) == read(setup, state, chunk + rest)
+
+  unfold read(setup, state, chunk + rest)
+  unfold read(skimming, state, chunk)
+  if state.open.is_empty() { return }
+  if state.position >= state.inner().end {
+    if state.inner().shape is not :marked {
+      skim_changes_nothing(setup, state.closed(), chunk, rest)
+    }
+  } else if not chunk.is_empty() {
+    checked = reader.read_byte(setup, state, chunk[0])
+    skimmed = reader.read_byte(skimming, state, chunk[0])
+    prove (chunk + rest)[1..] == chunk[1..] + rest
+    nesting.byte_stays_nested(setup, state, chunk[0])
+    nesting.byte_stays_nested(skimming, state, chunk[0])
+    skimming_gives_up(setup, state, chunk[0])
+    if skimmed != checked {
+      giving_up_changes_nothing(setup, checked, chunk[1..] + rest, state.open.size)
+    }
+
+    skim_changes_nothing(setup, skimmed, chunk[1..], rest)
+  }
+}
+
+// Skimming only differs in giving up on a container as soon as it's opened.
+proof fn skimming_gives_up(setup: Setup, state: State, byte: u8) {
+  require not state.open.is_empty()
+
+  spec checked = reader.read_byte(setup, state, byte)
+  spec skimmed = reader.read_byte(Setup { ..setup, is_skimming: true }, state, byte)
+  spec depth = state.open.size
+
+  claim skimmed == checked
+    or (depth < checked.open.size
+      and checked.open[depth].may_skip
+      and skimmed == checked.given_up(depth))
+}
+
+proof fn giving_up_changes_nothing(setup: Setup, state: State, rest: [u8], depth: Int) {
+  require are_nested(setup.paths, state.open) and read(setup, state, rest).is_done()
+  require 0 <= depth < state.open.size and state.open[depth].may_skip
+  decreases (rest.size, state.open.size)
+  claim read(setup, state.given_up(depth), rest) == read(setup, state, rest)
+
+  unfold read(setup, state, rest)
+  if state.position >= state.inner().end {
+    if depth < state.open.size - 1 {
+      prove state.closed().given_up(depth).open == state.given_up(depth).open
+      giving_up_changes_nothing(setup, state.closed(), rest, depth)
+    } else {
+      unfold read(setup, state.given_up(depth), rest)
+      prove state.given_up(depth).closed() == state.closed()
+    }
+  } else {
+    next = reader.read_byte(setup, state, rest[0])
+    byte_stays_inside(setup, state, rest[0], depth)
+    unfold read(setup, state.given_up(depth), rest)
+    prove not next.open.is_empty() by { unfold read(setup, next, rest[1..]) }
+    prove reader.read_byte(setup, state.given_up(depth), rest[0]) == next.given_up(depth)
+    giving_up_changes_nothing(setup, next, rest[1..], depth)
+  }
+}
+
+proof fn is_silent(setup: Setup, state: State, bytes: [u8], depth: Int) {
+  require are_nested(setup.paths, state.open) and 0 <= depth < state.open.size
+  require state.open[depth].may_skip and state.position + bytes.size <= state.open[depth].end
+  decreases (bytes.size, state.open.size)
+  claim read(setup, state, bytes).events == state.events
+
+  unfold read(setup, state, bytes)
+  prove every field in state.open { field.label is none }
+  if state.position >= state.inner().end {
+    if depth < state.open.size - 1 {
+      is_silent(setup, state.closed(), bytes, depth)
+    } else {
+      closes_silently(setup, state, bytes)
+    }
+  } else if not bytes.is_empty() {
+    next = reader.read_byte(setup, state, bytes[0])
+    byte_stays_inside(setup, state, bytes[0], depth)
+    if next.open.is_empty() {
+      unfold read(setup, next, bytes[1..])
+    } else {
+      is_silent(setup, next, bytes[1..], depth)
+    }
+  }
+}
+
+proof fn closes_silently(setup: Setup, state: State, bytes: [u8]) {
+  require bytes.is_empty() and every field in state.open { field.label is none }
+  decreases state.open.size
+  claim read(setup, state, bytes).events == state.events
+
+  unfold read(setup, state, bytes)
+  if not state.open.is_empty() { closes_silently(setup, state.closed(), bytes) }
+}
+
+// A byte in a field that may be skipped gives nothing, and doesn't get the reader out of it.
+proof fn byte_stays_inside(setup: Setup, state: State, byte: u8, depth: Int) {
+  require are_nested(setup.paths, state.open) and 0 <= depth < state.open.size
+  require state.open[depth].may_skip
+
+  spec next = reader.read_byte(setup, state, byte)
+
+  claim next.events == state.events and are_nested(setup.paths, next.open)
+  claim if next.open.is_empty() {
+    next.ending is some(:rejected(_, _))
+  } else {
+    depth < next.open.size
+      and next.open[..=depth] == state.open[..=depth]
+      and next.position == state.position + 1
+  }
+
+  nesting.byte_stays_nested(setup, state, byte)
+  if headers.header(state.held + [byte]) is some(header) {
+    wanted.stays_off_paths(setup.paths, state.inner().place, header.tag / 4)
+  }
+}
