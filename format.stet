@@ -20,6 +20,9 @@ pub const marked: u64 = 3
 
 pub const end_marker: u64 = 0
 
+// What a field's contents are. Raw contents aren't read as fields.
+pub type Shape = counted | marked | raw
+
 // The argument is an integer's value or the length of what follows, and 0 if there isn't one.
 pub data Header { tag: u64, argument: u64, size: HeaderSize }
 

@@ -8,8 +8,14 @@ pub module
 must only panic explicitly
 must terminate
 
-import ./format { PartialHeader, max_header_size }
+part proofs/decoder
+
+import ./format { PartialHeader, Shape, max_header_size }
 import ./paths { NodeId }
+import ./proofs/nesting
+import ./proofs/reading
+import ./rules/headers
+import ./rules/reader { Event, Open, Setup, State }
 
 pub type Table = paths.Table
 pub type BadPath = paths.BadPath
@@ -70,14 +76,10 @@ Rejected is Shown {
   }
 }
 
-// What a frame's contents are. Raw contents aren't read as fields.
-type Shape = counted | marked | raw
-
 // A field whose header has been read and whose end hasn't been reached.
 data Frame {
   shape: Shape,
   node: NodeId,
-  place: ProofOnly<List<Int>>,
   number: Int,
   offset: Offset,
   start: Offset,
@@ -106,6 +108,10 @@ pub type Decoder {
   depth: Size = 0,
 
   held: PartialHeader = PartialHeader(),
+
+  // The stack as the plain reader would have it, and all that has been passed to a `visit`.
+  open_fields: ProofOnly<List<Open>> = proof_only(reader.start().open),
+  delivered: ProofOnly<List<Event>> = proof_only([]),
 } where depth < stack.size
   // No open field ends after one that encloses it, and the decoder hasn't passed the end of any.
   claim @position <= @stack[@depth].end
@@ -115,30 +121,67 @@ pub type Decoder {
 
   claim every index in 0..=@depth { @stack[index].skip_depth <= index }
   claim @stack[0].shape is :marked
-  claim every index in 0..=@depth { is_right_frame(@table, @stack, @depth, index) }
+  claim @open_fields.size == @depth + 1 and nesting.are_nested(@table.paths, @open_fields)
+  claim every index in 0..=@depth { is_right_frame(@table, @stack, @open_fields, index) }
   claim @status is not :reading or can_be_at(@stack[@depth], @held, @position)
+  claim every method {
+    identical(@table, old @table) and @stack.size == old @stack.size
+  }
 
-spec fn is_right_frame(table: Table, stack: [Frame], depth: Int, index: Int) -> Bool {
-  require 0 <= index <= depth < stack.size
-
-  frame = stack[index]
-  paths.is_node_for(table, frame.node, frame.place)
-    and (if frame.shape is :raw { index == depth } else { index + 2 <= stack.size })
-    and (index == 0 or stack[index - 1].start <= frame.start)
+// The plain reader's state that a decoder stands for. The claims on its calls say that they change
+// this just as the plain reader would.
+internal spec fn Decoder.state(self) -> State {
+  match @status {
+    :reading => @state_at(0)
+    :done => State { events: @delivered, ending: :done(@position) }
+    :rejected(rejected) => @state_at(0).rejected(rejected.reason, rejected.offset)
+  }
 }
 
-// Whether a position is in a frame's contents, along with any part of a header that came before it.
-spec fn can_be_at(frame: Frame, held: PartialHeader, position: Int) -> Bool {
-  frame.start + held.size <= position <= frame.end
-    and (held.size == 0 or (position < frame.end and frame.shape is not :raw))
+spec fn Decoder.state_at(self, at: Int) -> State {
+  State { events: @delivered, position: @position + at, open: @open_fields, held: @held.bytes() }
+}
+
+internal spec fn Decoder.setup(self, is_skimming: Bool) -> Setup {
+  Setup { paths: @table.paths, max_depth: @stack.size - 2, is_skimming }
+}
+
+// Whether this is the right request after a chunk that started at `start`.
+spec fn is_request(request: Request, state: State, start: Int) -> Bool {
+  match request {
+    :more => state.ending is none and state.offer() == 0
+    :skip(size) => state.ending is none and state.offer() == size > 0
+    :done(used) => state.ending == some(:done(start + used))
+  }
+}
+
+spec fn is_rejection(rejected: Rejected, state: State) -> Bool {
+  state.ending == some(:rejected(rejected.reason, rejected.offset))
+}
+
+// What a field that's passed to `visit` says.
+spec fn events_of(field: Field?) -> [Event] {
+  Field { path, number, offset, parent, value } = field else return []
+  events_for(reader.Label { path, number, offset, parent }, value)
+}
+
+spec fn events_for(label: reader.Label?, value: Value) -> [Event] {
+  match value {
+    :integer(n) => reader.events(label, :integer(n))
+    :bytes(piece) => reader.value_events(label, piece.data, piece.at, piece.total)
+    :begin => reader.events(label, :begin)
+    :end => reader.events(label, :end)
+  }
 }
 
 // This allocates the stack, which has room for max_depth containers inside one another.
 pub fn Decoder.new(table: Table, max_depth: u32 = default_max_depth) -> Decoder {
+  claim result.state() == reader.start()
+  claim result.setup(false) == Setup { paths: table.paths, max_depth }
+
   message = Frame {
     shape: :marked,
     node: paths.root,
-    place: proof_only([]),
     number: 0,
     offset: 0,
     start: 0,
@@ -154,6 +197,14 @@ pub fn Decoder.new(table: Table, max_depth: u32 = default_max_depth) -> Decoder 
 // Every header is checked, even in unwanted containers. Once a call has failed, all later ones do.
 pub fn Decoder.push<E>(edit self, chunk: [u8], visit: fn(Field) fails E) -> Request
     fails Rejected | E {
+  spec expected = reader.read((old self).setup(false), (old self).state(), chunk)
+
+  claim if succeeds {
+    @state() == expected and is_request(result, expected, old @position)
+  }
+
+  claim if fails Rejected(rejected) { @state() == expected and is_rejection(rejected, expected) }
+
   @decode(chunk, false, visit)
 }
 
@@ -161,6 +212,14 @@ pub fn Decoder.push<E>(edit self, chunk: [u8], visit: fn(Field) fails E) -> Requ
 // gives the same fields for a valid message, but misses damage inside unwanted counted containers.
 pub fn Decoder.skim<E>(edit self, chunk: [u8], visit: fn(Field) fails E) -> Request
     fails Rejected | E {
+  spec expected = reader.read((old self).setup(true), (old self).state().skipped(0), chunk)
+
+  claim if succeeds {
+    @state() == expected and is_request(result, expected, old @position)
+  }
+
+  claim if fails Rejected(rejected) { @state() == expected and is_rejection(rejected, expected) }
+
   if @skippable() > 0 { @skip(0) }
   @decode(chunk, true, visit)
 }
@@ -168,6 +227,8 @@ pub fn Decoder.skim<E>(edit self, chunk: [u8], visit: fn(Field) fails E) -> Requ
 // Returns how many of the next bytes may be left out. They reach to the end of the outermost
 // unwanted counted container or bytes field that the decoder is in.
 pub fn Decoder.skippable(self) -> Offset {
+  claim result == @state().offer()
+
   skip_depth = @stack[@depth].skip_depth
   if @status is :reading and skip_depth > 0 { @stack[skip_depth].end - @position } else { 0 }
 }
@@ -176,9 +237,14 @@ pub fn Decoder.skippable(self) -> Offset {
 // it drops the rest unread as they're pushed.
 pub fn Decoder.skip(edit self, size: Offset) {
   require size <= @skippable()
+  claim @state() == (old self).state().skipped(size)
 
   if @skippable() == 0 { return }
+  spec before = @state()
+  prove @stack[@depth].skip_depth == reader.skip_depth(@open_fields)
+  proof nesting.giving_up_stays_nested(@table.paths, before, @stack[@depth].skip_depth)
   @depth = @stack[@depth].skip_depth
+  @open_fields = proof_only(before.given_up(@depth).open)
   @stack[@depth].shape = :raw
   @held = PartialHeader()
   @position += size
@@ -186,6 +252,8 @@ pub fn Decoder.skip(edit self, size: Offset) {
 
 // Call this when the input has ended. It fails unless the whole message has been decoded.
 pub fn Decoder.finish(self) fails Rejected {
+  claim succeeds == @state().is_done()
+
   match @status {
     :reading => fail Rejected { reason: :truncated, offset: @position }
     :done => {}
@@ -200,6 +268,15 @@ inline fn Decoder.decode<E>(
   is_skimming: Bool,
   visit: fn(Field) fails E,
 ) -> Request fails Rejected | E {
+  spec expected = reader.read((old self).setup(is_skimming), (old self).state(), chunk)
+
+  claim if succeeds {
+    @state() == expected and is_request(result, expected, old @position)
+  }
+
+  claim if fails Rejected(rejected) { @state() == expected and is_rejection(rejected, expected) }
+
+  proof unfold reader.read(@setup(is_skimming), @state(), chunk)
   match @status {
     :reading => {}
     :done => return :done(0)
@@ -212,7 +289,8 @@ inline fn Decoder.decode<E>(
   var at: Size = 0
   loop {
     invariant at <= chunk.size
-    invariant @is_inside(chunk, at)
+    invariant @is_inside(chunk, at) and @position == old @position
+    invariant @outlook(is_skimming, chunk, at) == expected
     decreases (chunk.size - at, @depth)
 
     step = if @stack[@depth].shape is :raw {
@@ -239,39 +317,39 @@ inline fn Decoder.decode<E>(
   if skippable > 0 { :skip(skippable) } else { :more }
 }
 
-spec fn Decoder.is_inside(self, chunk: [u8], at: Int) -> Bool {
-  @status is not :reading
-    and at <= chunk.size
-    and (at == 0 or @held.size == 0)
-    and can_be_at(@stack[@depth], @held, @position + at)
-}
-
-// Whether a step of `decode` left the decoder ready for the next one.
-spec fn Decoder.is_after(self, step: Step, chunk: [u8], at: Int) -> Bool {
-  match step {
-    :opened => @is_inside(chunk, at)
-    :closed => @is_inside(chunk, at) and @held.size == 0
-    :starved => can_be_at(@stack[@depth], @held, @position + chunk.size)
-  }
-}
-
 // Why the reading of a frame stopped: a child was opened, the frame ended, or the chunk did.
 type Step = opened | closed | starved
 
-inline fn Decoder.read_raw<E>(self, chunk: [u8], edit at: Size, visit: fn(Field) fails E) -> Step
-    fails E {
+inline fn Decoder.read_raw<E>(
+  edit self,
+  chunk: [u8],
+  edit at: Size,
+  visit: fn(Field) fails E,
+) -> Step fails E {
   proved require @is_inside(chunk, at) and @stack[@depth].shape is :raw
-  claim @is_inside(chunk, at) and at >= old at
+  claim identical(self, Decoder { ..old self, delivered: @delivered }) and at >= old at
   claim if succeeds { result is not :opened and @is_after(result, chunk, at) }
+  claim if succeeds {
+    every is_skimming: Bool {
+      @outlook_after(result, is_skimming, chunk, at)
+        == (old self).outlook(is_skimming, chunk, old at)
+    }
+  }
 
   piece = @next_piece(chunk, at)
-  if not piece.data.is_empty() { deliver(@innermost_field(:bytes(piece)), visit) }
+  proof piece_is_read(self, false, chunk, at, piece.data.size)
+  proof piece_is_read(self, true, chunk, at, piece.data.size)
+  if not piece.data.is_empty() {
+    deliver(@innermost_field(:bytes(piece)), edit @delivered, visit)
+  }
+
   at += piece.data.size
   if piece.is_last() { :closed } else { :starved }
 }
 
 // As much of the innermost frame's contents as the chunk has.
 fn Decoder.next_piece(self, chunk: [u8], at: Size) -> Piece {
+  from chunk
   proved require @is_inside(chunk, at)
   claim at + result.data.size <= chunk.size
 
@@ -289,8 +367,15 @@ inline fn Decoder.read_fields<E>(
   visit: fn(Field) fails E,
 ) -> Step fails Rejected | E {
   proved require @is_inside(chunk, at) and @stack[@depth].shape is not :raw
+
+  spec expected = (old self).outlook(is_skimming, chunk, old at)
+
   claim @position == old @position and @status is not :reading
-  claim if succeeds { @is_after(result, chunk, at) }
+  claim if succeeds {
+    @is_after(result, chunk, at) and @outlook_after(result, is_skimming, chunk, at) == expected
+  }
+
+  claim if fails Rejected(rejected) { @state() == expected and is_rejection(rejected, expected) }
   claim if succeeds {
     if result is :opened { at > old at } else { at >= old at and @depth == old @depth }
   }
@@ -302,11 +387,24 @@ inline fn Decoder.read_fields<E>(
   loop {
     invariant at <= chunk.size
     invariant @is_inside(chunk, at) and at >= old at
+    invariant @outlook(is_skimming, chunk, at) == expected
     decreases chunk.size - at
 
-    if @held.size == 0 { at = pass_unwanted(chunk, at, end, container, skips_counted) }
+    if @held.size == 0 {
+      at = pass_unwanted(
+        chunk,
+        at,
+        end,
+        container,
+        skips_counted,
+        proof_only(self),
+        proof_only(is_skimming),
+      )
+    }
+
     if at == end { break }
 
+    proof reading.reads_header(@setup(is_skimming), @state_at(at), chunk[at..])
     offset = @header_offset(at)
     (header, used) = if @held.size == 0 and at + max_header_size <= chunk.size {
       whole = format.read_header(chunk, at)
@@ -320,6 +418,10 @@ inline fn Decoder.read_fields<E>(
 
     if at + used > end { @reject(:overrun, offset) }
     at += used
+    spec setup = @setup(is_skimming)
+    spec next = reader.read_header(setup, @state_at(at), header.meaning(), offset)
+    prove reader.read(setup, next, chunk[at..]) == expected
+    proof reading.stays_ended(setup, next, chunk[at..])
 
     number = format.number_of(header.tag)
     if number == 0 {
@@ -329,11 +431,16 @@ inline fn Decoder.read_fields<E>(
     }
 
     node = container.child(number)
-    spec place = @stack[@depth].place + [number]
-    proof paths.child_is_for_field(@table, @stack[@depth].node, @stack[@depth].place, number)
+    proof paths.child_is_for_field(@table, @stack[@depth].node, @open_fields[@depth].place, number)
+    spec field = reader.field_of(setup, @state_at(at), header.meaning(), offset)
+    prove field.label == label_at(@table, @stack, node, number, offset, @depth)
     kind = format.kind_of(header.tag)
     if kind == format.integer {
-      deliver(@field(node, number, offset, @depth, :integer(header.argument)), visit)
+      deliver(
+        @field(node, number, offset, @depth, :integer(header.argument)),
+        edit @delivered,
+        visit,
+      )
       continue
     }
 
@@ -343,29 +450,26 @@ inline fn Decoder.read_fields<E>(
     is_raw =
       kind == format.bytes or (is_skimming and kind == format.counted and node == paths.unwanted)
     if is_raw and at + length <= chunk.size {
+      proof reading.reads_value(setup, @state_at(at), header.meaning(), offset, chunk[at..])
       piece = Piece { data: chunk[at..at + length], at: 0, total: length }
-      deliver(@field(node, number, offset, @depth, :bytes(piece)), visit)
+      deliver(@field(node, number, offset, @depth, :bytes(piece)), edit @delivered, visit)
       at += length
       continue
     }
 
     shape: Shape = if is_raw { :raw } else if kind == format.counted { :counted } else { :marked }
     child_end = if shape is :marked { end } else { at + length }
-    @open(Frame {
-      shape,
-      node,
-      place: proof_only(place),
-      number,
-      offset,
-      start: base + at,
-      end: base + child_end,
-      skip_depth: 0,
-    })
+    proof nesting.opening_stays_nested(setup, @state_at(at), header.meaning(), offset)
+    @open(
+      Frame { shape, node, number, offset, start: base + at, end: base + child_end, skip_depth: 0 },
+      proof_only(field),
+    )
 
-    if shape is not :raw { deliver(@innermost_field(:begin), visit) }
+    if shape is not :raw { deliver(@innermost_field(:begin), edit @delivered, visit) }
     return :opened
   }
 
+  proof unfold reader.read(@setup(is_skimming), @state_at(at), chunk[at..])
   if @stack[@depth].shape is :marked { @reject(:unclosed, base + at) }
   :closed
 }
@@ -385,12 +489,21 @@ inline fn pass_unwanted(
   end: Int,
   container: paths.Node,
   skips_counted: Bool,
+  decoder: ProofOnly<Decoder>,
+  is_skimming: ProofOnly<Bool>,
 ) -> Size {
+  proved require decoder.is_inside(chunk, from) and decoder.held.size == 0
+  proved require decoder.has_innermost(container, end)
+  proved require not skips_counted or (is_skimming and decoder.depth + 2 < decoder.stack.size)
   claim from <= result <= max(from, min(end, chunk.size))
+  claim decoder.outlook(is_skimming, chunk, result) == decoder.outlook(is_skimming, chunk, from)
 
   stop = min(end, chunk.size - format.max_varint_size)
   var at = from
   while at < stop {
+    invariant from <= at <= max(from, stop)
+    invariant decoder.outlook(is_skimming, chunk, at) == decoder.outlook(is_skimming, chunk, from)
+
     tag = u64(chunk[at])
     number = format.number_of(tag)
     if not 1 <= number < paths.direct_numbers or container.child(number) != paths.unwanted { break }
@@ -406,18 +519,35 @@ inline fn pass_unwanted(
     }
 
     if next > stop { break }
+    proof small_field_is_passed(decoder, is_skimming, chunk, at, next)
     at = next
   }
 
   at
 }
 
-fn Decoder.open(edit self, frame: Frame) {
+fn Decoder.open(edit self, frame: Frame, field: ProofOnly<Open>) {
   proved require @position <= frame.end <= @stack[@depth].end
   proved require @status is not :reading and @stack[@depth].shape is not :raw
-  proved require @stack[@depth].start <= frame.start
-    and paths.is_node_for(@table, frame.node, frame.place)
   proved require frame.shape is :raw or @depth + 2 < @stack.size
+  proved require @stack[@depth].start <= frame.start and agrees(@table, frame, field)
+  proved require field.label
+    == label_at(@table, @stack, frame.node, frame.number, frame.offset, @depth)
+  proved require nesting.are_nested(@table.paths, @open_fields + [field])
+  proved require field.may_skip == match frame.shape {
+    :raw => field.label is none
+    :counted => frame.node == paths.unwanted
+    :marked => false
+  }
+
+  claim identical(self, Decoder {
+    ..old self,
+    stack: @stack,
+    depth: old @depth + 1,
+    open_fields: @open_fields,
+  })
+
+  claim @open_fields == old @open_fields + [field]
 
   is_skippable = match frame.shape {
     :raw => paths.node(@table, frame.node).path is none
@@ -427,6 +557,7 @@ fn Decoder.open(edit self, frame: Frame) {
 
   outer = @stack[@depth].skip_depth
   @depth += 1
+  @open_fields = proof_only(@open_fields + [field])
   @stack[@depth] = Frame {
     ..frame,
     skip_depth: if outer == 0 and is_skippable { @depth } else { outer },
@@ -436,16 +567,25 @@ fn Decoder.open(edit self, frame: Frame) {
 inline fn Decoder.close<E>(edit self, visit: fn(Field) fails E) fails E {
   proved require @status is not :reading and @depth > 0
 
-  if @stack[@depth].shape is not :raw { deliver(@innermost_field(:end), visit) }
+  if @stack[@depth].shape is not :raw { deliver(@innermost_field(:end), edit @delivered, visit) }
+  @open_fields = proof_only(@open_fields[..@depth])
   @depth -= 1
 }
 
-inline fn deliver<E>(field: Field?, visit: fn(Field) fails E) fails E {
+// This is the only place that calls `visit` or changes `delivered`.
+inline fn deliver<E>(
+  field: Field?,
+  edit delivered: ProofOnly<List<Event>>,
+  visit: fn(Field) fails E,
+) fails E {
+  delivered = proof_only(delivered + events_of(field))
   if field is some(wanted) { visit(wanted) }
 }
 
 fn Decoder.innermost_field(self, value: Value) -> Field? {
+  from value
   proved require @depth > 0
+  claim events_of(result) == events_for(@open_fields[@depth].label, value)
 
   frame = @stack[@depth]
   @field(frame.node, frame.number, frame.offset, @depth - 1, value)
@@ -460,8 +600,11 @@ inline fn Decoder.field(
   parent_depth: Size,
   value: Value,
 ) -> Field? {
+  from value
   require parent_depth <= @depth
   proved require paths.has_node(@table, node)
+  claim events_of(result)
+    == events_for(label_at(@table, @stack, node, number, offset, parent_depth), value)
 
   if node == paths.unwanted { return none }
   path = try paths.node(@table, node).path

@@ -129,8 +129,9 @@ pub fn Table.compile(paths: [List<Int>]) -> Table fails BadPath {
   Table { nodes: Frozen.of(nodes), paths: proof_only(paths) }
 }
 
-// This isn't a method, since the package's users would then see it.
-pub fn node(table: Table, id: NodeId) -> read Node {
+// This isn't a method, since the package's users would then see it. If it were `pub`, each of their
+// releases would have to prove the decoder again, to meet the `proved require`.
+internal fn node(table: Table, id: NodeId) -> read Node {
   proved require has_node(table, id)
 
   table.nodes.value[id]

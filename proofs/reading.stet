@@ -1,6 +1,6 @@
 // Shows what the plain reader does with many bytes at once.
 
-import ../rules/headers
+import ../rules/headers { Header }
 import ../rules/reader { Setup, State, read }
 
 // It doesn't matter where a message is cut into chunks.
@@ -85,4 +85,37 @@ pub proof fn reads_header(setup: Setup, state: State, bytes: [u8]) {
       reads_header(setup, next, bytes[1..])
     }
   }
+}
+
+// Raw contents that are all there come out, and leave nothing open. `state` is just after a header.
+pub proof fn reads_value(setup: Setup, state: State, header: Header, offset: Int, bytes: [u8]) {
+  require not state.open.is_empty() and state.held.is_empty() and header.tag >= 4
+
+  spec field = reader.field_of(setup, state, header, offset)
+  spec size = header.argument
+  spec added = reader.value_events(field.label, bytes[..size], 0, size)
+
+  claim if field.shape is :raw
+      and 0 <= size <= min(bytes.size, state.inner().end - state.position)
+      and (header.tag % 4 == 1 or state.open.size <= setup.max_depth) {
+    read(setup, reader.read_header(setup, state, header, offset), bytes) == read(
+      setup,
+      State { ..state, position: state.position + size, events: state.events + added },
+      bytes[size..],
+    )
+  }
+
+  opened = reader.read_header(setup, state, header, offset)
+  if field.shape is :raw and 0 <= size <= bytes.size and not opened.open.is_empty() {
+    reads_raw(setup, opened, bytes, size)
+    unfold read(setup, after_raw(opened, bytes[..size]), bytes[size..])
+    prove after_raw(opened, bytes[..size]).closed()
+      == State { ..state, position: state.position + size, events: state.events + added }
+  }
+}
+
+pub proof fn stays_ended(setup: Setup, state: State, bytes: [u8]) {
+  claim not state.open.is_empty() or read(setup, state, bytes) == state
+
+  unfold read(setup, state, bytes)
 }

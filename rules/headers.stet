@@ -70,6 +70,19 @@ pub proof fn header_of_start(bytes: [u8], size: Int) {
   }
 }
 
+// A tag or an argument below 128 may take a single byte, which is then its value.
+pub proof fn short_header(bytes: [u8]) {
+  require bytes.size >= 2 and 4 <= bytes[0] < 0x80 and bytes[0] % 4 != 3
+  require 1 + varint_size(bytes[1]) <= bytes.size
+  claim header(bytes) is some(found)
+    and found.tag == bytes[0]
+    and found.size == 1 + varint_size(bytes[1])
+    and (bytes[1] >= 0x80 or found.argument == bytes[1])
+
+  unfold header
+  unfold varint_value
+}
+
 proof fn varint_of_start(bytes: [u8], size: Int) {
   require 0 <= size <= bytes.size
   claim varint(bytes[..size])

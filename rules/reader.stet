@@ -1,6 +1,7 @@
 // Defines for the proofs what it means to read a message. This reader takes one byte at a time,
 // and knows nothing of chunks or of the compiled table.
 
+import ../format { Shape }
 import ../nestpush { Reason }
 import ./headers { Header }
 import ./wanted
@@ -14,9 +15,6 @@ pub spec data Label { path: Int, number: Int, offset: Int, parent: Int? }
 pub spec type Content = integer(Int) | byte(value: u8, at: Int, total: Int) | no_bytes | begin | end
 
 pub spec data Event { label: Label, content: Content }
-
-// What a field's contents are. Raw contents aren't read as fields.
-pub type Shape = counted | marked | raw
 
 // A field whose header has been read and whose end hasn't been reached. It has a label if it's
 // wanted. A marked container's `end` is where its space runs out.
@@ -149,6 +147,11 @@ pub spec fn byte_events(label: Label?, bytes: [u8], at: Int, total: Int) -> [Eve
 
   if bytes.is_empty() { return [] }
   events(label, :byte(bytes[0], at, total)) + byte_events(label, bytes[1..], at + 1, total)
+}
+
+// The same, where the value may be empty.
+pub spec fn value_events(label: Label?, bytes: [u8], at: Int, total: Int) -> [Event] {
+  if total == 0 { events(label, :no_bytes) } else { byte_events(label, bytes, at, total) }
 }
 
 pub spec fn State.is_done(self) -> Bool { @ending is some(:done(_)) }

@@ -30,5 +30,7 @@ fn main() {
 }
 END
 
-stet release
+# It shouldn't have to repeat the package's proofs either.
+stet release > released.txt 2>&1 || { cat released.txt; exit 1; }
+if grep '^Proved' released.txt; then exit 1; fi
 test "$(out/main)" = "[0] 1"
