@@ -147,11 +147,12 @@ internal spec fn Decoder.setup(self, is_skimming: Bool) -> Setup {
 }
 
 // Whether this is the right request after a chunk that started at `start`.
-spec fn is_request(request: Request, state: State, start: Int) -> Bool {
+spec fn Decoder.asks_for(self, request: Request, start: Int, chunk: [u8]) -> Bool {
+  is_waiting = @status is :reading and @position == start + chunk.size
   match request {
-    :more => state.ending is none and state.offer() == 0
-    :skip(size) => state.ending is none and state.offer() == size > 0
-    :done(used) => state.ending == some(:done(start + used))
+    :more => is_waiting and @state().offer() == 0
+    :skip(size) => is_waiting and @state().offer() == size > 0
+    :done(used) => @status is :done and @position == start + used and used <= chunk.size
   }
 }
 
@@ -200,7 +201,7 @@ pub fn Decoder.push<E>(edit self, chunk: [u8], visit: fn(Field) fails E) -> Requ
   spec expected = reader.read((old self).setup(false), (old self).state(), chunk)
 
   claim if succeeds {
-    @state() == expected and is_request(result, expected, old @position)
+    @state() == expected and @asks_for(result, old @position, chunk)
   }
 
   claim if fails Rejected(rejected) { @state() == expected and is_rejection(rejected, expected) }
@@ -215,7 +216,7 @@ pub fn Decoder.skim<E>(edit self, chunk: [u8], visit: fn(Field) fails E) -> Requ
   spec expected = reader.read((old self).setup(true), (old self).state().skipped(0), chunk)
 
   claim if succeeds {
-    @state() == expected and is_request(result, expected, old @position)
+    @state() == expected and @asks_for(result, old @position, chunk)
   }
 
   claim if fails Rejected(rejected) { @state() == expected and is_rejection(rejected, expected) }
@@ -237,14 +238,14 @@ pub fn Decoder.skippable(self) -> Offset {
 // it drops the rest unread as they're pushed.
 pub fn Decoder.skip(edit self, size: Offset) {
   require size <= @skippable()
-  claim @state() == (old self).state().skipped(size)
+  claim @state() == (old self).state().skipped(size) and @position == old @position + size
 
   if @skippable() == 0 { return }
   spec before = @state()
   prove @stack[@depth].skip_depth == reader.skip_depth(@open_fields)
-  proof nesting.giving_up_stays_nested(@table.paths, before, @stack[@depth].skip_depth)
+  proof nesting.skipping_stays_nested(@table.paths, before, size)
   @depth = @stack[@depth].skip_depth
-  @open_fields = proof_only(before.given_up(@depth).open)
+  @open_fields = proof_only(before.skipped(size).open)
   @stack[@depth].shape = :raw
   @held = PartialHeader()
   @position += size
@@ -253,6 +254,13 @@ pub fn Decoder.skip(edit self, size: Offset) {
 // Call this when the input has ended. It fails unless the whole message has been decoded.
 pub fn Decoder.finish(self) fails Rejected {
   claim succeeds == @state().is_done()
+  claim if fails Rejected(rejected) {
+    if @status is :reading {
+      rejected == Rejected { reason: :truncated, offset: @position }
+    } else {
+      is_rejection(rejected, @state())
+    }
+  }
 
   match @status {
     :reading => fail Rejected { reason: :truncated, offset: @position }
@@ -271,7 +279,7 @@ inline fn Decoder.decode<E>(
   spec expected = reader.read((old self).setup(is_skimming), (old self).state(), chunk)
 
   claim if succeeds {
-    @state() == expected and is_request(result, expected, old @position)
+    @state() == expected and @asks_for(result, old @position, chunk)
   }
 
   claim if fails Rejected(rejected) { @state() == expected and is_rejection(rejected, expected) }

@@ -1,6 +1,193 @@
 // This file is only here for its proofs. It has no "pub module" line, so the package's users can't
 // import it.
-import ./nestpush { Decoder, Table }
+import ./nestpush { Decoder, Offset, Rejected, Table }
+import ./proofs/nesting
+import ./proofs/promises
+import ./proofs/reading
+import ./rules/headers
+import ./rules/reader { read }
+
+// A child that claims more bytes than any enclosing container has left is rejected at its header.
+// The header may have begun in an earlier chunk, and this one may end with it. Nothing comes out
+// after the place `at` in it.
+pub fn rejects_overrun(edit decoder: Decoder, chunk: [u8], at: Size, is_skimming: Bool) {
+  require at <= chunk.size
+
+  spec setup = (old decoder).setup(is_skimming)
+  spec first = if is_skimming { (old decoder).state().skipped(0) } else { (old decoder).state() }
+  spec state = read(setup, first, chunk[..at])
+  spec offset = state.position - state.held.size
+
+  claim if reading.expects_header(state)
+      and headers.header(state.held + chunk[at..]) is some(header)
+      and any outer in state.open {
+        offset + header.size + promises.length_in(header) > outer.end
+      } {
+    fails Rejected(rejected)
+      and rejected.reason is :overrun
+      and rejected.offset == offset
+      and decoder.state().events == state.events
+  }
+
+  proof {
+    prove chunk[..at] + chunk[at..] == chunk
+    reading.reads_in_turn(setup, first, chunk[..at], chunk[at..])
+    nesting.skipping_stays_nested(setup.paths, decoder.state(), 0)
+    nesting.reading_stays_nested(setup, first, chunk[..at])
+    if reading.expects_header(state) {
+      promises.overrun_is_rejected(setup, state, chunk[at..], state.open.size - 1)
+    }
+  }
+
+  _ = if is_skimming {
+    decoder.skim(chunk, _ => {})
+  } else {
+    decoder.push(chunk, _ => {})
+  }
+}
+
+// No skip passes over a wanted field. Whatever bytes it covers, pushing them would give nothing.
+pub fn offers_nothing_wanted(edit decoder: Decoder, bytes: [u8]) {
+  claim if 0 < bytes.size <= (old decoder).skippable() {
+    decoder.state().events == (old decoder).state().events
+  }
+
+  proof if 0 < bytes.size <= decoder.skippable() {
+    promises.offer_hides_nothing(decoder.setup(false), decoder.state(), bytes)
+  }
+
+  _ = decoder.push(bytes, _ => {})
+}
+
+// A caller's next move: to push or skim this many bytes, or to skip as many of them as it may.
+pub type Call = push(Size) | skim(Size) | skip(Offset)
+
+// Any series of calls, followed by a push of what's left, gives the same values as feeding every
+// byte of a valid message at once.
+pub fn gives_same_values(
+  table: Table,
+  max_depth: u32,
+  message: [u8],
+  calls: [Call],
+) -> ProofOnly<Bool> {
+  claim succeeds and result
+
+  var fed = Decoder.new(table, max_depth), decoder = Decoder.new(table, max_depth)
+  request = fed.push(message, _ => {}) catch _ { return proof_only(true) }
+  if request is not :done(_) { return proof_only(true) }
+
+  for call in calls {
+    invariant is_on_course(decoder, message, fed.state())
+
+    make_call(edit decoder, message, message.size, call, proof_only(fed.state()))
+  }
+
+  _ = decoder.push(message[decoder.position..], _ => {})
+  decoder.finish()
+  proof_only(decoder.state().events == fed.state().events and decoder.position == fed.position)
+}
+
+// No series of calls gets a valid message accepted if its bytes stop at `cut`, even by skipping
+// past there.
+pub fn refuses_cut_message(
+  table: Table,
+  max_depth: u32,
+  message: [u8],
+  cut: Size,
+  calls: [Call],
+) -> Bool {
+  claim succeeds and result
+
+  var fed = Decoder.new(table, max_depth), decoder = Decoder.new(table, max_depth)
+  request = fed.push(message, _ => {}) catch _ { return true }
+  if request is not :done(_) or cut >= fed.position { return true }
+
+  for call in calls {
+    invariant is_on_course(decoder, message, fed.state()) and not decoder.state().is_done()
+
+    make_call(edit decoder, message, cut, call, proof_only(fed.state()))
+    proof reading.stays_ended(decoder.setup(false), decoder.state(), message[decoder.position..])
+  }
+
+  decoder.finish() catch _ { return true }
+  false
+}
+
+// Whether pushing the rest of the message would finish it, with this result.
+spec fn is_on_course(decoder: Decoder, message: [u8], whole: reader.State) -> Bool {
+  whole.is_done()
+    and decoder.position <= message.size
+    and read(decoder.setup(false), decoder.state(), message[decoder.position..]) == whole
+}
+
+// Makes a call, whose chunk stops at `cut` if it would go past there.
+fn make_call(
+  edit decoder: Decoder,
+  message: [u8],
+  cut: Size,
+  call: Call,
+  whole: ProofOnly<reader.State>,
+) {
+  proved require is_on_course(decoder, message, whole)
+  claim succeeds and is_on_course(decoder, message, whole)
+  claim (old decoder).state().is_done() or not decoder.state().is_done() or decoder.position <= cut
+
+  rest = message[decoder.position..]
+  available = rest.first_items(max(cut - decoder.position, 0))
+  match call {
+    :push(size) => push_next(edit decoder, message, available.first_items(size).size, whole)
+    :skim(size) => skim_next(edit decoder, message, available.first_items(size).size, whole)
+    :skip(most) => {
+      size = min(most, decoder.skippable())
+      proof promises.skip_changes_nothing(decoder.setup(false), decoder.state(), rest, size)
+      decoder.skip(size)
+      prove message[decoder.position..] == rest[size..]
+    }
+  }
+}
+
+fn push_next(edit decoder: Decoder, message: [u8], size: Size, whole: ProofOnly<reader.State>) {
+  proved require is_on_course(decoder, message, whole) and decoder.position + size <= message.size
+  claim succeeds and is_on_course(decoder, message, whole)
+  claim decoder.position <= old decoder.position + size
+  claim size > 0 or (old decoder).state().is_done() or not decoder.state().is_done()
+
+  rest = message[decoder.position..]
+  spec setup = decoder.setup(false)
+  spec after = read(setup, decoder.state(), rest[..size])
+  proof {
+    prove rest[..size] + rest[size..] == rest
+    reading.reads_in_turn(setup, decoder.state(), rest[..size], rest[size..])
+    reading.needs_a_byte_to_end(setup, decoder.state())
+    reading.stays_ended(setup, after, rest[size..])
+  }
+
+  _ = decoder.push(rest[..size], _ => {})
+  proof reading.stays_ended(setup, after, message[decoder.position..])
+}
+
+fn skim_next(edit decoder: Decoder, message: [u8], size: Size, whole: ProofOnly<reader.State>) {
+  proved require is_on_course(decoder, message, whole) and decoder.position + size <= message.size
+  claim succeeds and is_on_course(decoder, message, whole)
+  claim decoder.position <= old decoder.position + size
+  claim size > 0 or (old decoder).state().is_done() or not decoder.state().is_done()
+
+  rest = message[decoder.position..]
+  spec setup = decoder.setup(false)
+  spec before = decoder.state().skipped(0)
+  spec after = read(decoder.setup(true), before, rest[..size])
+  proof {
+    prove rest[..size] + rest[size..] == rest
+    promises.skip_changes_nothing(setup, decoder.state(), rest, 0)
+    nesting.skipping_stays_nested(setup.paths, decoder.state(), 0)
+    promises.skim_changes_nothing(setup, before, rest[..size], rest[size..])
+    reading.needs_a_byte_to_end(decoder.setup(true), before)
+    reading.stays_ended(setup, after, rest[size..])
+  }
+
+  _ = decoder.skim(rest[..size], _ => {})
+  proof reading.stays_ended(setup, after, message[decoder.position..])
+}
 
 data Refused {}
 
@@ -14,7 +201,7 @@ pub fn set_up(paths: [List<Int>], max_depth: u32) -> Decoder {
 
 // Decoding never panics, hangs or allocates. These claims can't go on `push` itself, where they
 // would also forbid a caller's `visit` to.
-pub fn use_every_call(edit decoder: Decoder, chunk: [u8], size: nestpush.Offset) -> Int {
+pub fn use_every_call(edit decoder: Decoder, chunk: [u8], size: Offset) -> Int {
   claim never panics
   claim terminates
   claim never allocates

@@ -48,7 +48,22 @@ pub proof fn byte_stays_nested(setup: Setup, state: State, byte: u8) {
   }
 }
 
-pub proof fn giving_up_stays_nested(paths: [List<Int>], state: State, depth: Int) {
-  require are_nested(paths, state.open) and 0 <= depth < state.open.size
-  claim if state.open[depth].may_skip { are_nested(paths, state.given_up(depth).open) }
+pub proof fn reading_stays_nested(setup: Setup, state: State, bytes: [u8]) {
+  require are_nested(setup.paths, state.open)
+  decreases (bytes.size, state.open.size)
+  claim are_nested(setup.paths, reader.read(setup, state, bytes).open)
+
+  unfold reader.read(setup, state, bytes)
+  if state.open.is_empty() { return }
+  if state.position >= state.inner().end {
+    reading_stays_nested(setup, state.closed(), bytes)
+  } else if not bytes.is_empty() {
+    byte_stays_nested(setup, state, bytes[0])
+    reading_stays_nested(setup, reader.read_byte(setup, state, bytes[0]), bytes[1..])
+  }
+}
+
+pub proof fn skipping_stays_nested(paths: [List<Int>], state: State, size: Int) {
+  require are_nested(paths, state.open)
+  claim are_nested(paths, state.skipped(size).open)
 }

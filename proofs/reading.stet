@@ -119,3 +119,12 @@ pub proof fn stays_ended(setup: Setup, state: State, bytes: [u8]) {
 
   unfold read(setup, state, bytes)
 }
+
+// A message only ends by reading its end marker.
+pub proof fn needs_a_byte_to_end(setup: Setup, state: State) {
+  decreases state.open.size
+  claim state.is_done() or not read(setup, state, []).is_done()
+
+  unfold read(setup, state, [])
+  if not state.open.is_empty() { needs_a_byte_to_end(setup, state.closed()) }
+}
