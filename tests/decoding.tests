@@ -103,3 +103,19 @@ test "the caller's own failure passes through, and ends the decoding" {
   expect decoder.push([0x04, 5, 0x04, 6], _ => fail Full {}) fails Full {}
   expect decoder.push([0x00], _ => {}) fails Rejected { reason: :interrupted, offset: 0 }
 }
+
+test "wherever the caller's failure comes, every later call is refused" {
+  // It has a container's begin and end, an integer, and bytes that are cut by the first chunk.
+  message: List<u8> = [0x06, 2, 0x04, 5, 0x05, 2, 'h', 'i', 0x00]
+  var decoder = Decoder.new(Table.compile([[1]])), left = each(0..4)
+  expect decoder.push(message[..7], _ => {
+    if left == 0 { fail Full {} }
+    left -= 1
+  }) fails Full {}
+
+  interrupted = Rejected { reason: :interrupted, offset: 0 }
+  expect decoder.push(message[7..], _ => panic("a field came out")) fails interrupted
+  expect decoder.skim(message[7..], _ => panic("a field came out")) fails interrupted
+  expect decoder.finish() fails interrupted
+  expect decoder.skippable() == 0
+}
