@@ -92,8 +92,6 @@ pub fn PartialHeader.add(edit self, input: [u8]) -> (Header, Size)? {
   proof {
     headers.header_of_start(@buffer, available)
     headers.header_of_start(joined, available)
-    headers.header_of_start(joined, before)
-    prove @buffer[..available] == joined[..available]
   }
 
   is_whole = header.size <= available
@@ -135,17 +133,11 @@ proof fn shifts_give_value(input: [u8], at: Size, size: Int) {
     == headers.varint_value(input[at..at + size])
 
   word = input.load_be64(at)
-  loads_64(input, at)
   big_endian_join(input[at..at + size], input[at + size..at + 8])
   prove word == big_endian(input[at..at + 8])
-  prove word >> (64 - 8 * size) == big_endian(input[at..at + size]) by {
-    cases size
-    unfold pow256 9
-  }
+  prove word >> (64 - 8 * size) == big_endian(input[at..at + size])
 
-  prove (word <<% size) >> (64 - 7 * size) == (word >> (64 - 8 * size)) % (1 << (7 * size)) by {
-    cases size
-  }
+  prove (word <<% size) >> (64 - 7 * size) == (word >> (64 - 8 * size)) % (1 << (7 * size))
 }
 
 // Appends a varint in as few bytes as it takes.

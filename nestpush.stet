@@ -190,7 +190,6 @@ pub fn Decoder.new(table: Table, max_depth: u32 = default_max_depth) -> Decoder 
     skip_depth: 0,
   }
 
-  proof paths.root_is_for_message(table)
   Decoder { table, stack: List.filled(Int(max_depth) + 2, message) }
 }
 
@@ -393,7 +392,7 @@ inline fn Decoder.read_fields<E>(
   container = paths.node(@table, @stack[@depth].node)
   skips_counted = is_skimming and @depth + 2 < @stack.size
   loop {
-    invariant at <= chunk.size
+    invariant at <= chunk.size  // This stands alone so that an importer's build can use it.
     invariant @is_inside(chunk, at) and at >= old at
     invariant @outlook(is_skimming, chunk, at) == expected
     decreases chunk.size - at
@@ -509,7 +508,7 @@ inline fn pass_unwanted(
   stop = min(end, chunk.size - format.max_varint_size)
   var at = from
   while at < stop {
-    invariant from <= at <= max(from, stop)
+    // The plain reader would find nothing in the fields that have been passed.
     invariant decoder.outlook(is_skimming, chunk, at) == decoder.outlook(is_skimming, chunk, from)
 
     tag = u64(chunk[at])

@@ -84,14 +84,9 @@ pub spec fn is_node_for(table: Table, id: Int, place: [Int]) -> Bool {
   stands_for(table.nodes.value, table.paths, id, place)
 }
 
-pub proof fn root_is_for_message(table: Table) { claim is_node_for(table, root, []) }
-
 pub proof fn child_is_for_field(table: Table, id: NodeId, place: [Int], number: FieldNumber) {
   require is_node_for(table, id, place)
   claim is_node_for(table, table.nodes.value[id].child(number), place + [number])
-
-  unfold is_node_for
-  wanted.stays_off_paths(table.paths, place, number)
 }
 
 // Each path lists field numbers from the outside in. A path to a container asks for all it holds.
@@ -173,11 +168,8 @@ fn branch(draft: Draft, path: Size?, unlisted: NodeId) -> Node {
   }
 
   sorted.sort_by(edge => edge.number)
-  prove every edge in sorted { draft.children.get(edge.number) == edge.target }
-  prove every large, _ in draft.children {
-    large < direct_numbers or any edge in sorted { edge.number == large }
-  }
 
+  // This is what the search in `child` relies on.
   prove every j in 0..sorted.size {
     every i in 0..j { sorted[i].number <= sorted[j].number }
   }

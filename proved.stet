@@ -32,7 +32,6 @@ pub fn rejects_overrun(edit decoder: Decoder, chunk: [u8], at: Size, is_skimming
   proof {
     prove chunk[..at] + chunk[at..] == chunk
     reading.reads_in_turn(setup, first, chunk[..at], chunk[at..])
-    nesting.skipping_stays_nested(setup.paths, decoder.state(), 0)
     nesting.reading_stays_nested(setup, first, chunk[..at])
     if reading.expects_header(state) {
       promises.overrun_is_rejected(setup, state, chunk[at..], state.open.size - 1)
@@ -141,7 +140,6 @@ fn make_call(
       size = min(most, decoder.skippable())
       proof promises.skip_changes_nothing(decoder.setup(false), decoder.state(), rest, size)
       decoder.skip(size)
-      prove message[decoder.position..] == rest[size..]
     }
   }
 }
@@ -156,14 +154,12 @@ fn push_next(edit decoder: Decoder, message: [u8], size: Size, whole: ProofOnly<
   spec setup = decoder.setup(false)
   spec after = read(setup, decoder.state(), rest[..size])
   proof {
-    prove rest[..size] + rest[size..] == rest
     reading.reads_in_turn(setup, decoder.state(), rest[..size], rest[size..])
     reading.needs_a_byte_to_end(setup, decoder.state())
     reading.stays_ended(setup, after, rest[size..])
   }
 
   _ = decoder.push(rest[..size], _ => {})
-  proof reading.stays_ended(setup, after, message[decoder.position..])
 }
 
 fn skim_next(edit decoder: Decoder, message: [u8], size: Size, whole: ProofOnly<reader.State>) {
@@ -175,18 +171,13 @@ fn skim_next(edit decoder: Decoder, message: [u8], size: Size, whole: ProofOnly<
   rest = message[decoder.position..]
   spec setup = decoder.setup(false)
   spec before = decoder.state().skipped(0)
-  spec after = read(decoder.setup(true), before, rest[..size])
   proof {
-    prove rest[..size] + rest[size..] == rest
     promises.skip_changes_nothing(setup, decoder.state(), rest, 0)
-    nesting.skipping_stays_nested(setup.paths, decoder.state(), 0)
     promises.skim_changes_nothing(setup, before, rest[..size], rest[size..])
     reading.needs_a_byte_to_end(decoder.setup(true), before)
-    reading.stays_ended(setup, after, rest[size..])
   }
 
   _ = decoder.skim(rest[..size], _ => {})
-  proof reading.stays_ended(setup, after, message[decoder.position..])
 }
 
 data Refused {}

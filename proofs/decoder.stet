@@ -105,7 +105,6 @@ proof fn piece_is_read(decoder: Decoder, is_skimming: Bool, chunk: [u8], at: Int
 
   if size == min(room, chunk.size - at) {
     reading.reads_raw(setup, decoder.state_at(at), chunk[at..], size)
-    unfold reader.read(setup, after, chunk[at + size..])
   }
 }
 

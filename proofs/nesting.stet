@@ -34,18 +34,11 @@ pub proof fn opening_stays_nested(setup: Setup, state: State, header: Header, of
   claim if field.end <= state.inner().end and header.tag % 4 > 0 {
     are_nested(setup.paths, state.open + [field])
   }
-
-  wanted.stays_off_paths(setup.paths, state.inner().place, header.tag / 4)
 }
 
 pub proof fn byte_stays_nested(setup: Setup, state: State, byte: u8) {
   require are_nested(setup.paths, state.open) and not state.open.is_empty()
   claim are_nested(setup.paths, reader.read_byte(setup, state, byte).open)
-
-  if state.inner().shape is not :raw and headers.header(state.held + [byte]) is some(header) {
-    after = State { ..state, position: state.position + 1, held: [] }
-    opening_stays_nested(setup, after, header, state.position - state.held.size)
-  }
 }
 
 pub proof fn reading_stays_nested(setup: Setup, state: State, bytes: [u8]) {
@@ -53,7 +46,6 @@ pub proof fn reading_stays_nested(setup: Setup, state: State, bytes: [u8]) {
   decreases (bytes.size, state.open.size)
   claim are_nested(setup.paths, reader.read(setup, state, bytes).open)
 
-  unfold reader.read(setup, state, bytes)
   if state.open.is_empty() { return }
   if state.position >= state.inner().end {
     reading_stays_nested(setup, state.closed(), bytes)

@@ -20,7 +20,6 @@ pub proof fn overrun_is_rejected(setup: Setup, state: State, bytes: [u8], outer:
   }
 
   reading.reads_header(setup, state, bytes)
-  unfold read
 }
 
 // How many bytes a header says that its field has.
@@ -48,9 +47,6 @@ pub proof fn skip_changes_nothing(setup: Setup, state: State, rest: [u8], size: 
     depth = reader.skip_depth(state.open)
     giving_up_changes_nothing(setup, state, rest, depth)
     reading.reads_raw(setup, state.given_up(depth), rest, min(size, rest.size))
-    if size > rest.size {
-      unfold read(setup, reading.after_raw(state.given_up(depth), rest), [])
-    }
   }
 }
 
@@ -63,8 +59,6 @@ pub proof fn skim_changes_nothing(setup: Setup, state: State, chunk: [u8], rest:
 
   claim read(setup, read(skimming, state, chunk), rest) == read(setup, state, chunk + rest)
 
-  unfold read(setup, state, chunk + rest)
-  unfold read(skimming, state, chunk)
   if state.open.is_empty() { return }
   if state.position >= state.inner().end {
     if state.inner().shape is not :marked {
@@ -73,9 +67,7 @@ pub proof fn skim_changes_nothing(setup: Setup, state: State, chunk: [u8], rest:
   } else if not chunk.is_empty() {
     checked = reader.read_byte(setup, state, chunk[0])
     skimmed = reader.read_byte(skimming, state, chunk[0])
-    prove (chunk + rest)[1..] == chunk[1..] + rest
     nesting.byte_stays_nested(setup, state, chunk[0])
-    nesting.byte_stays_nested(skimming, state, chunk[0])
     skimming_gives_up(setup, state, chunk[0])
     if skimmed != checked {
       giving_up_changes_nothing(setup, checked, chunk[1..] + rest, state.open.size)
@@ -105,20 +97,14 @@ proof fn giving_up_changes_nothing(setup: Setup, state: State, rest: [u8], depth
   decreases (rest.size, state.open.size)
   claim read(setup, state.given_up(depth), rest) == read(setup, state, rest)
 
-  unfold read(setup, state, rest)
   if state.position >= state.inner().end {
     if depth < state.open.size - 1 {
-      prove state.closed().given_up(depth).open == state.given_up(depth).open
       giving_up_changes_nothing(setup, state.closed(), rest, depth)
-    } else {
-      unfold read(setup, state.given_up(depth), rest)
-      prove state.given_up(depth).closed() == state.closed()
     }
   } else {
     next = reader.read_byte(setup, state, rest[0])
     byte_stays_inside(setup, state, rest[0], depth)
-    unfold read(setup, state.given_up(depth), rest)
-    prove not next.open.is_empty() by { unfold read(setup, next, rest[1..]) }
+    prove not next.open.is_empty()
     prove reader.read_byte(setup, state.given_up(depth), rest[0]) == next.given_up(depth)
     giving_up_changes_nothing(setup, next, rest[1..], depth)
   }
@@ -130,8 +116,6 @@ proof fn is_silent(setup: Setup, state: State, bytes: [u8], depth: Int) {
   decreases (bytes.size, state.open.size)
   claim read(setup, state, bytes).events == state.events
 
-  unfold read(setup, state, bytes)
-  prove every field in state.open { field.label is none }
   if state.position >= state.inner().end {
     if depth < state.open.size - 1 {
       is_silent(setup, state.closed(), bytes, depth)
@@ -141,11 +125,7 @@ proof fn is_silent(setup: Setup, state: State, bytes: [u8], depth: Int) {
   } else if not bytes.is_empty() {
     next = reader.read_byte(setup, state, bytes[0])
     byte_stays_inside(setup, state, bytes[0], depth)
-    if next.open.is_empty() {
-      unfold read(setup, next, bytes[1..])
-    } else {
-      is_silent(setup, next, bytes[1..], depth)
-    }
+    if not next.open.is_empty() { is_silent(setup, next, bytes[1..], depth) }
   }
 }
 
@@ -154,7 +134,6 @@ proof fn closes_silently(setup: Setup, state: State, bytes: [u8]) {
   decreases state.open.size
   claim read(setup, state, bytes).events == state.events
 
-  unfold read(setup, state, bytes)
   if not state.open.is_empty() { closes_silently(setup, state.closed(), bytes) }
 }
 

@@ -8,13 +8,10 @@ pub proof fn reads_in_turn(setup: Setup, state: State, first: [u8], second: [u8]
   decreases (first.size, state.open.size)
   claim read(setup, state, first + second) == read(setup, read(setup, state, first), second)
 
-  unfold read(setup, state, first + second)
-  unfold read(setup, state, first)
   if not state.open.is_empty() {
     if state.position >= state.inner().end {
       reads_in_turn(setup, state.closed(), first, second)
     } else if not first.is_empty() {
-      prove (first + second)[1..] == first[1..] + second
       reads_in_turn(setup, reader.read_byte(setup, state, first[0]), first[1..], second)
     }
   }
@@ -37,11 +34,8 @@ pub proof fn reads_raw(setup: Setup, state: State, bytes: [u8], size: Int) {
   claim read(setup, state, bytes) == read(setup, after_raw(state, bytes[..size]), bytes[size..])
 
   if size > 0 {
-    unfold read(setup, state, bytes)
     next = reader.read_byte(setup, state, bytes[0])
     reads_raw(setup, next, bytes[1..], size - 1)
-    prove bytes[1..][..size - 1] == bytes[..size][1..]
-    prove after_raw(next, bytes[1..][..size - 1]) == after_raw(state, bytes[..size])
   }
 }
 
@@ -73,15 +67,11 @@ pub proof fn reads_header(setup: Setup, state: State, bytes: [u8]) {
       == State { ..state, position: state.position + bytes.size, held: state.held + bytes }
   }
 
-  unfold read(setup, state, bytes)
   joined = state.held + bytes
   headers.header_of_start(joined, state.held.size)
   if not bytes.is_empty() {
-    headers.header_of_start(joined, state.held.size + 1)
-    prove joined[..state.held.size + 1] == state.held + [bytes[0]]
     if headers.header(state.held + [bytes[0]]) is none and room > 1 {
       next = reader.read_byte(setup, state, bytes[0])
-      prove next.held + bytes[1..] == joined
       reads_header(setup, next, bytes[1..])
     }
   }
@@ -108,16 +98,11 @@ pub proof fn reads_value(setup: Setup, state: State, header: Header, offset: Int
   opened = reader.read_header(setup, state, header, offset)
   if field.shape is :raw and 0 <= size <= bytes.size and not opened.open.is_empty() {
     reads_raw(setup, opened, bytes, size)
-    unfold read(setup, after_raw(opened, bytes[..size]), bytes[size..])
-    prove after_raw(opened, bytes[..size]).closed()
-      == State { ..state, position: state.position + size, events: state.events + added }
   }
 }
 
 pub proof fn stays_ended(setup: Setup, state: State, bytes: [u8]) {
   claim not state.open.is_empty() or read(setup, state, bytes) == state
-
-  unfold read(setup, state, bytes)
 }
 
 // A message only ends by reading its end marker.
@@ -125,6 +110,5 @@ pub proof fn needs_a_byte_to_end(setup: Setup, state: State) {
   decreases state.open.size
   claim state.is_done() or not read(setup, state, []).is_done()
 
-  unfold read(setup, state, [])
   if not state.open.is_empty() { needs_a_byte_to_end(setup, state.closed()) }
 }

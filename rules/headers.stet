@@ -62,12 +62,6 @@ pub proof fn header_of_start(bytes: [u8], size: Int) {
   require 0 <= size <= bytes.size
   claim header(bytes[..size])
     == if header(bytes) is some(found) and found.size <= size { some(found) } else { none }
-
-  unfold header
-  varint_of_start(bytes, size)
-  if varint(bytes) is some(tag) and tag.size <= size {
-    varint_of_start(bytes[tag.size..], size - tag.size)
-  }
 }
 
 // A tag or an argument below 128 may take a single byte, which is then its value.
@@ -78,13 +72,4 @@ pub proof fn short_header(bytes: [u8]) {
     and found.tag == bytes[0]
     and found.size == 1 + varint_size(bytes[1])
     and (bytes[1] >= 0x80 or found.argument == bytes[1])
-
-  unfold header
-  unfold varint_value
-}
-
-proof fn varint_of_start(bytes: [u8], size: Int) {
-  require 0 <= size <= bytes.size
-  claim varint(bytes[..size])
-    == if varint(bytes) is some(found) and found.size <= size { some(found) } else { none }
 }
