@@ -190,18 +190,23 @@ pub fn set_up(paths: [List<Int>], max_depth: u32) -> Decoder {
   Decoder.new(Table.compile(paths), max_depth)
 }
 
-// Decoding never panics, hangs or allocates. These claims can't go on `push` itself, where they
-// would also forbid a caller's `visit` to.
-pub fn use_every_call(edit decoder: Decoder, chunk: [u8], size: Offset) -> Int {
+// No call panics, hangs or allocates, whatever came before it. These claims can't go on `push`
+// itself, where they would also forbid a caller's `visit` to. With no call, it tries `finish`.
+pub fn use_any_call(edit decoder: Decoder, input: [u8], call: Call?) -> Int {
   claim never panics
   claim terminates
   claim never allocates
 
   var last_number = 0
-  _ = decoder.push(chunk, field => note(edit last_number, field))
-  _ = decoder.skim(chunk, field => note(edit last_number, field))
-  decoder.skip(min(size, decoder.skippable()))
-  decoder.finish()
+  match call {
+    some(:push(size)) =>
+      _ = decoder.push(input.first_items(size), field => note(edit last_number, field))
+    some(:skim(size)) =>
+      _ = decoder.skim(input.first_items(size), field => note(edit last_number, field))
+    some(:skip(most)) => decoder.skip(min(most, decoder.skippable()))
+    none => decoder.finish()
+  }
+
   last_number
 }
 
