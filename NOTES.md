@@ -16,6 +16,7 @@
 - A path that's empty, is listed twice or has a number outside the format's range is refused.
 - If one path is inside another, each field comes out once, under the longest path that it's at or inside.
 - If a path expects a container and the message has an integer or bytes there, that field is just unwanted.
+- Once `skim` or `skip` is called in an unwanted counted container, even `skip(0)`, the rest of the outermost such container is dropped unchecked, also by later calls of `push`.
 - Unwanted bytes fields are offered as skips too. An unwanted marked container has no length, so it has to be read.
 - `max_depth` counts containers of both kinds, including one that's skipped, but not those inside that one.
 - After a rejection, every `push`, `skim` and `finish` fails in the same way. After `visit` has failed, they fail with `:interrupted`.

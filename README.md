@@ -1,7 +1,7 @@
 # nestpush
 Picks a few fields out of a nested binary message that may be larger than memory, while its bytes are still arriving. You list the paths that you want and push chunks of any size. Wanted values come out as they pass, and the decoder tells you how many bytes you may skip unread.
 
-Add it to a project with `stet add DIR acme/nestpush`, where DIR is this folder. This program reads the demo's sample (below), so its package.stet has to say `may read otters.bin`.
+Add it to a project with `stet add DIR acme/nestpush`, where DIR is this folder. That checks the proofs, which takes about half a minute. This program reads the demo's sample (below), so its package.stet has to say `may read otters.bin`.
 
 ```stet
 import io
@@ -85,15 +85,33 @@ bench/main.stet times messages that are dense with small fields, which is the sl
 | Counted records, all wanted | 0.4 GB/s | 0.5 GB/s |
 
 ## What's proved, and what's only tested
-Proved:
-- No field that's open ever ends after a container around it, and the decoder's position, even after a skip, is never past the end of one. The prover checks this for the `visit` functions in this repository and for any that has no effects and can't fail. That the recorded ends are the ones that the headers gave is only tested.
-- `push`, `skim`, `skip` and `finish` never allocate, unless your `visit` does.
+rules/ defines the format, what a list of paths asks for, and a plain reader that takes one byte at a time. The proofs are against those definitions. proved.stet states the promises, and proofs/ has the steps.
 
-Only tested, mostly by comparing the decoder with a plain one (tests/model.tests) on random valid and damaged messages, cut into random chunks:
-- A child that claims too many bytes is rejected at its header, and other damage is rejected with the right reason and offset.
-- Exactly the wanted values come out, whether skips are honored wholly, in part or not at all.
-- No skip passes over a wanted field, and each reaches the end of the outermost field that can be skipped.
-- A message that's cut short is never accepted.
-- No message makes the decoder panic or hang. Some of its indexes and offsets are still checked at run time.
+Proved, for any input, valid or damaged:
+- `push`, `skim`, `skip` and `finish` do just what the plain reader does, however the message is cut into chunks. That covers which values come out and in what order, the ends that the headers gave, the size of each offer, and the reason and offset of each rejection.
+- A child that claims more bytes than any enclosing container has left is rejected at its header, and nothing of it comes out. That's for the headers that are read, and not those in a container that's skipped or skimmed over.
+- No skip passes over a wanted field. Whatever bytes an offer covers, nothing would come out if you pushed them.
+- No call panics, loops forever or allocates, unless your `visit` does or you skip more than was offered.
+
+Proved, for a valid message, which is one that the plain reader accepts:
+- Any mix of `push`, `skim` and whole or partial skips accepts it, and gives the same values as feeding every byte.
+- If it's cut short, `finish` fails, even after a skip past the cut.
+
+Proved of `Table.compile`:
+- It accepts exactly the lists with no empty path, repeated path or number out of range, and never panics or hangs.
+- The table gives each field the longest path that it's at or inside. It rules a container out exactly when that isn't wanted and no path goes through it.
+
+Where the proofs stop:
+- They're about a record of what's passed to `visit`, which one two-line function (`deliver`) keeps. That it really calls `visit` with each field that it records is only tested.
+- They're checked for the `visit` functions in this repository, which include ones that change things, print and fail. Your build doesn't check them again for yours.
+- They say nothing about the values that came out of a call whose `visit` failed, or about how long a call takes.
+
+Only tested, mostly by comparing the decoder with a second model (tests/model.tests) on random valid and damaged messages, with random chunks and mixes of calls:
+- The definitions in rules/ match the format as it's described above, so that valid messages are accepted and each offer reaches as far as it could.
+- No piece of a bytes value is empty, unless the whole value is.
+- After `visit` has failed, later calls fail with `:interrupted`.
+- A `BadPath` names the right path and reason.
+- The writer and the demo. Of the writer, it's only proved that its guards can't fail.
+- Adding the package reports no unproved guard or loop, and a program that uses it can be released (test/importer.sh).
 
 Checked at run time: `skip` panics if it's given more than was offered.
