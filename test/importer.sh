@@ -34,3 +34,19 @@ END
 stet release > released.txt 2>&1 || { cat released.txt; exit 1; }
 if grep '^Proved' released.txt; then exit 1; fi
 test "$(out/main)" = "[0] 1"
+
+# A program may ask for proofs of its own, which then cover each call that it makes to the package.
+cat > src/main.stet <<'END'
+must terminate
+
+import acme/nestpush { Decoder, Table }
+
+fn main() {
+  var decoder = Decoder.new(Table.compile([[1]])), last = 0
+  _ = decoder.push([0x04, 5, 0x00], field => { last = field.number })
+  Console.print("{last}")
+}
+END
+
+stet release > released.txt 2>&1 || { cat released.txt; exit 1; }
+test "$(out/main)" = "1"
