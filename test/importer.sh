@@ -36,17 +36,37 @@ if grep '^Proved' released.txt; then exit 1; fi
 test "$(out/main)" = "[0] 1"
 
 # A program may ask for proofs of its own, which then cover each call that it makes to the package.
+# So this one makes every call that there is.
 cat > src/main.stet <<'END'
 must terminate
 
 import acme/nestpush { Decoder, Table }
+import acme/nestpush/writer
 
 fn main() {
-  var decoder = Decoder.new(Table.compile([[1]])), last = 0
-  _ = decoder.push([0x04, 5, 0x00], field => { last = field.number })
-  Console.print("{last}")
+  var inner = List<u8>(), head = List<u8>(), middle = List<u8>(), tail = List<u8>()
+  writer.bytes(edit inner, 1, "hi")
+  writer.counted(edit head, 1, inner)
+  writer.begin_bytes(edit head, 2, 100)
+  writer.begin_marked(edit middle, 3)
+  writer.begin_counted(edit middle, 2, 100)
+  writer.integer(edit tail, 4, 5)
+  writer.end(edit tail)
+  writer.end(edit tail)
+
+  var decoder = Decoder.new(Table.compile([[1, 1], [3, 4]])), numbers = List<Int>()
+  _ = decoder.push(head, field => if field.value is :bytes(piece) and piece.is_last() {
+    numbers.push(field.number)
+  })
+
+  decoder.skip(decoder.skippable())
+  _ = decoder.skim(middle, _ => {})
+  decoder.skip(decoder.skippable())
+  _ = decoder.skim(tail, field => numbers.push(field.number))
+  decoder.finish()
+  Console.print("{numbers}")
 }
 END
 
 stet release > released.txt 2>&1 || { cat released.txt; exit 1; }
-test "$(out/main)" = "1"
+test "$(out/main)" = "[1, 4]"
