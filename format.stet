@@ -71,16 +71,15 @@ pub fn PartialHeader.new() -> PartialHeader {
 }
 
 // Returns the header if the input completes it, and how many bytes of the input that took.
-// Otherwise it holds on to all of the input.
-pub fn PartialHeader.add(edit self, input: [u8]) -> (Header, Size)? {
+// Otherwise it holds on to all of the input. The count's type rules out 0, which is how an
+// importer's build knows that the decoder's loops end.
+pub fn PartialHeader.add(edit self, input: [u8]) -> (Header, HeaderSize)? {
   spec joined = (old self).bytes() + input
 
   claim if result is some((_, used)) { used <= input.size }
   claim match result {
-    some((header, used)) => headers.header(joined) == header.meaning()
-      and 0 < used
-      and old @size + used == header.size
-      and @size == 0
+    some((header, used)) =>
+      headers.header(joined) == header.meaning() and old @size + used == header.size and @size == 0
     none => headers.header(joined) is none and @bytes() == joined
   }
 
