@@ -38,6 +38,7 @@ test "$(out/main)" = "[0] 1"
 # A program may ask for proofs of its own, which then cover each call that it makes to the package.
 # So this one makes every call that there is.
 cat > src/main.stet <<'END'
+must only panic explicitly
 must terminate
 
 import acme/nestpush { Decoder, Table }
@@ -60,8 +61,7 @@ fn main() {
   })
 
   decoder.skip(decoder.skippable())
-  _ = decoder.skim(middle, _ => {})
-  decoder.skip(decoder.skippable())
+  if decoder.skim(middle, _ => {}) is :skip(count) { decoder.skip(count) }
   _ = decoder.skim(tail, field => numbers.push(field.number))
   decoder.finish()
   Console.print("{numbers}")
