@@ -36,7 +36,7 @@ if grep '^Proved' released.txt; then exit 1; fi
 test "$(out/main)" = "[0] 1"
 
 # A program may ask for proofs of its own, which then cover each call that it makes to the package.
-# So this one makes every call that there is.
+# So this one makes every call that there is, and acts on each kind of request.
 cat > src/main.stet <<'END'
 must only panic explicitly
 must terminate
@@ -56,17 +56,21 @@ fn main() {
   writer.end(edit tail)
 
   var decoder = Decoder.new(Table.compile([[1, 1], [3, 4]])), numbers = List<Int>()
-  _ = decoder.push(head, field => if field.value is :bytes(piece) and piece.is_last() {
+  request = decoder.push(head, field => if field.value is :bytes(piece) and piece.is_last() {
     numbers.push(field.number)
   })
 
+  if request is :skip(count) { decoder.skip(count / 2) }
   decoder.skip(decoder.skippable())
   if decoder.skim(middle, _ => {}) is :skip(count) { decoder.skip(count) }
-  _ = decoder.skim(tail, field => numbers.push(field.number))
+  if decoder.skim(tail, field => numbers.push(field.number)) is :done(used) {
+    numbers.push(tail[used..].size)
+  }
+
   decoder.finish()
   Console.print("{numbers}")
 }
 END
 
 stet release > released.txt 2>&1 || { cat released.txt; exit 1; }
-test "$(out/main)" = "[1, 4]"
+test "$(out/main)" = "[1, 4, 0]"
