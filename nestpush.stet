@@ -205,6 +205,10 @@ pub fn Decoder.push<E>(edit self, chunk: [u8], visit: fn(Field) fails E) -> Requ
 
   claim if fails Rejected(rejected) { @state() == expected and is_rejection(rejected, expected) }
 
+  // These follow from the first claim, but an importer's guards can only use short ones.
+  claim if succeeds and result is :skip(size) { size == @skippable() }
+  claim if succeeds and result is :done(used) { used <= chunk.size }
+
   @decode(chunk, false, visit)
 }
 
@@ -219,6 +223,10 @@ pub fn Decoder.skim<E>(edit self, chunk: [u8], visit: fn(Field) fails E) -> Requ
   }
 
   claim if fails Rejected(rejected) { @state() == expected and is_rejection(rejected, expected) }
+
+  // As in `push`, these are for an importer's guards.
+  claim if succeeds and result is :skip(size) { size == @skippable() }
+  claim if succeeds and result is :done(used) { used <= chunk.size }
 
   if @skippable() > 0 { @skip(0) }
   @decode(chunk, true, visit)
