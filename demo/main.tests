@@ -19,7 +19,7 @@ test "the demo fails on a file that ends in the video" with scenarios {
     whole = read_file_bytes("otters.bin") else panic("the sample wasn't written")
     write_file("short.bin", whole[..50_000])
     result = run_command("pick short.bin 3.1")
-    expect result.exit_code == 1 and result.stderr.contains("unfinished")
+    expect result.exit_code == 1 and result.stderr.contains("unfinished at byte 50000\n")
   })
 }
 
