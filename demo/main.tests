@@ -23,6 +23,28 @@ test "the demo fails on a file that ends in the video" with scenarios {
   })
 }
 
+// A sample with a video of 20,000 bytes has 20,045 in all.
+type Cut = Int where 0 <= it < 20_045
+
+test "the demo says where its input ended, whatever it was asked for" (cut: Cut) with scenarios {
+  scenarios.run(main, autostart: false, () => {
+    _ = run_command("sample otters.bin 20000")
+    whole = read_file_bytes("otters.bin") else panic("the sample wasn't written")
+    write_file("short.bin", whole[..cut])
+    error = "error: the input ended with the message unfinished at byte {cut}\n"
+
+    // The first skips the track, the second just its video, and the third nothing in it.
+    for path in ["3.1", "2.2", "2"] {
+      for result in [
+        run_command("pick short.bin {path}"),
+        run_command("pick - {path}", whole[..cut]),
+      ] {
+        expect result.exit_code == 1 and result.stderr == error
+      }
+    }
+  })
+}
+
 test "the demo refuses a bad path" with scenarios {
   scenarios.run(main, autostart: false, () => {
     result = run_command("pick otters.bin 3.x")
@@ -31,9 +53,10 @@ test "the demo refuses a bad path" with scenarios {
 }
 
 test "the demo fails on a length that no file could have" with scenarios {
+  size = each(10, 20_000)
   scenarios.run(main, autostart: false, () => {
-    write_file("huge.bin", [0x05, 0xff, 0x20, 0, 0, 0, 0, 0, 0, 0])
+    write_file("huge.bin", [0x05, 0xff, 0x20] + List.filled(size - 3, u8(0)))
     result = run_command("pick huge.bin 3.1")
-    expect result.exit_code == 1 and result.stderr.contains("unfinished")
+    expect result.exit_code == 1 and result.stderr.contains("unfinished at byte {size}\n")
   })
 }
