@@ -3,6 +3,7 @@
 import cli
 import io
 import nestpush { Decoder, Field, Table }
+import system
 import nestpush/writer
 
 // Picks fields out of a nested binary message.
@@ -38,11 +39,11 @@ fn pick(file: Path?, paths: [Text]) {
     match decoder.skim(chunk, field => Console.print("{paths[field.path]}: {describe(field)}")) {
       :more => {}
       :skip(size) => {
-        // If the input is too short for the skip, `finish` reports that.
-        target = Size.of(decoder.position + size) else break
-        if not input.seek(target) { break }
-        decoder.skip(size)
-        skipped += size
+        // If the input is too short for the skip, this stops at its end, which `finish` reports.
+        _ = input.seek(min(decoder.position + size, system.no_limit))
+        passed = input.position() - decoder.position
+        decoder.skip(passed)
+        skipped += passed
       }
       :done(_) => break
     }
