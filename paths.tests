@@ -22,6 +22,14 @@ test "a bad path is refused, by its position" {
   expect Table.compile([[1, 40], [1], [1, 40]]) fails :duplicate(2)
 }
 
+test "it's the first bad path that's named, wherever it is in the list" {
+  at = each(1..4)
+  good = List.filled_by(at, i => [7, i + 1] + List<Int>())
+  expect Table.compile(good + [[], [0]]) fails :empty(at)
+  expect Table.compile(good + [[7, 0], []]) fails :bad_number(at)
+  expect Table.compile(good + [[7, 1], []]) fails :duplicate(at)
+}
+
 // These fall on both sides of the direct lookup's limit, and aren't in order.
 const sample_numbers: List<Int> = [1000, 1, format.max_field_number, 31, 32]
 

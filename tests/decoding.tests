@@ -1,6 +1,7 @@
 // Tests of feeding every byte.
 
 import random
+import tasks
 import ../nestpush { Decoder, Rejected, Table }
 import ../writer
 import ./driver { Run }
@@ -34,6 +35,41 @@ test "a damaged message gives the model's fields and ending, however it's cut" (
         == expected
     }
   }
+}
+
+// The samples' values are all short, and no proof covers the call of `visit` itself.
+test "a long wanted value comes out whole, in one piece or in several" {
+  var rng = random.new(1), message = List<u8>()
+  value = List.filled_by(200_000, _ => u8(rng.below(256)))
+  writer.bytes(edit message, 1, value)
+  writer.end(edit message)
+
+  var run = Run.new([[1]])
+  skims = each(false, true)
+  for chunk in message.chunks(each(64 << 10, message.size)) {
+    _ = if skims { run.skim(chunk) } else { run.push(chunk) }
+  }
+
+  run.decoder.finish()
+  expect run.fields.map(field => field.value) == [:bytes(value, value.size)]
+}
+
+test "decoders that share a table can run at the same time" (seed: Int) {
+  var rng = random.new(seed)
+  paths = samples.paths(edit rng)
+  table = Table.compile(paths)
+  messages = List.filled_by(3, _ => samples.message(edit rng))
+  found = tasks.map(messages, message => {
+    var run = Run { decoder: Decoder.new(table) }
+    for chunk in message.chunks(40) {
+      _ = run.push(chunk)
+      _ = tasks.sleep(1ms)
+    }
+
+    run.fields
+  })
+
+  expect found == messages.map(message => model.read(message, paths).outcome.fields)
 }
 
 test "a message that's cut short anywhere is truncated" (seed: Int) {
@@ -96,12 +132,23 @@ test "a rejected message stays rejected" {
   expect run.decoder.finish() fails Rejected { reason: :bad_tag, offset: 0 }
 }
 
+test "each reason's message gives the offset" {
+  expect "{Rejected { reason: each(nestpush.Reason.all), offset: 1234 }}".contains("byte 1234")
+}
+
 data Full {}
 
 test "the caller's own failure passes through, and ends the decoding" {
   var decoder = Decoder.new(Table.compile([[1]]))
   expect decoder.push([0x04, 5, 0x04, 6], _ => fail Full {}) fails Full {}
   expect decoder.push([0x00], _ => {}) fails Rejected { reason: :interrupted, offset: 0 }
+}
+
+test "an interruption gives the start of the chunk that was lost" {
+  var decoder = Decoder.new(Table.compile([[1]]))
+  _ = decoder.push([0x04, 5, 0x08], _ => {})
+  expect decoder.push([6, 0x04, 7], _ => fail Full {}) fails Full {}
+  expect decoder.finish() fails Rejected { reason: :interrupted, offset: 3 }
 }
 
 test "wherever the caller's failure comes, every later call is refused" {
