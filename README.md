@@ -35,7 +35,7 @@ fn main() {
 | Call | What it does |
 |-|-|
 | `Table.compile(paths)` | Compiles lists of field numbers. Many decoders can share one table. |
-| `Decoder.new(table, max_depth = 64)` | Starts a message, and allocates the fixed stack. |
+| `Decoder.new(table, max_depth = 64)` | Starts a message, and allocates the whole stack, at 56 bytes a level. So don't pass a huge `max_depth` to mean no limit. |
 | `push(chunk, visit)` | Checks every header in the chunk, and calls `visit` with the wanted fields. Returns `:more`, `:skip(count)` or `:done(bytes_used)`. |
 | `skim(chunk, visit)` | The same, but it jumps over unwanted counted containers inside the chunk, and so doesn't see damage in them. |
 | `skip(count)` | Honors a request, or a part of one. You may also ignore it and push the bytes. `skippable()` repeats the offer. |
@@ -44,6 +44,8 @@ fn main() {
 A bytes value comes out in pieces, one for each chunk that it's in. A wanted container comes out as `:begin`, all that it holds, and `:end`. A field's `parent` tells repeated containers apart. Values come out before the rest of the message has been checked, so wait for `finish` before you act on them for good.
 
 `import acme/nestpush/writer` has the functions that write a message.
+
+Your program may say `must only panic explicitly` and `must terminate`. It can't say `must not panic`, which doesn't use the package's longer proofs, and so counts 15 of its checks as able to fail. Put `claim never panics` on your function that decodes instead.
 
 ## The demo
 demo/main.stet reads from a file or a pipe. This sample is a sparse file, which takes a few kilobytes of disk.
@@ -91,7 +93,7 @@ Proved, for any input, valid or damaged:
 - `push`, `skim`, `skip` and `finish` do just what the plain reader does, however the message is cut into chunks. That covers which values come out and in what order, the ends that the headers gave, the size of each offer, and the reason and offset of each rejection.
 - A child that claims more bytes than any enclosing container has left is rejected at its header, and nothing of it comes out. That's for the headers that are read, and not those in a container that's skipped or skimmed over.
 - No skip passes over a wanted field. Whatever bytes an offer covers, nothing would come out if you pushed them.
-- No call panics, loops forever or allocates, unless your `visit` does or you skip more than was offered.
+- None of those four calls panics, loops forever or allocates, unless your `visit` does or you skip more than was offered.
 
 Proved, for a valid message, which is one that the plain reader accepts:
 - Any mix of `push`, `skim` and whole or partial skips accepts it, and gives the same values as feeding every byte.
@@ -105,6 +107,7 @@ Where the proofs stop:
 - They're about a record of what's passed to `visit`, which one two-line function (`deliver`) keeps. That it really calls `visit` with each field that it records is only tested.
 - They're checked for the `visit` functions in this repository, which include ones that change things, print and fail. Your build doesn't check them again for yours.
 - They say nothing about the values that came out of a call whose `visit` failed, or about how long a call takes.
+- They assume that there's memory for the table and the stack. If there isn't, `Table.compile` or `Decoder.new` ends the program.
 
 Only tested, mostly by comparing the decoder with a second model (tests/model.tests) on random valid and damaged messages, with random chunks and mixes of calls:
 - The definitions in rules/ match the format as it's described above, so that valid messages are accepted and each offer reaches as far as it could.
@@ -112,6 +115,6 @@ Only tested, mostly by comparing the decoder with a second model (tests/model.te
 - After `visit` has failed, later calls fail with `:interrupted`.
 - A `BadPath` names the right path and reason.
 - The writer and the demo. Of the writer, it's only proved that its guards can't fail.
-- Adding the package reports no unproved guard or loop, and a program that uses it can be released (test/importer.sh).
+- Adding the package reports no unproved guard or loop, and a program that uses it can be released, even if it says `must only panic explicitly` and `must terminate` (test/importer.sh).
 
 Checked at run time: `skip` panics if it's given more than was offered.

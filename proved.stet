@@ -182,7 +182,8 @@ fn skim_next(edit decoder: Decoder, message: [u8], size: Size, whole: ProofOnly<
 
 data Refused {}
 
-// No list of paths and no limit on depth can crash or hang the setting up of a decoder.
+// No list of paths and no limit on depth can make the setting up of a decoder panic or hang. It can
+// still run out of memory, as it does with the largest max_depth.
 pub fn set_up(paths: [List<Int>], max_depth: u32) -> Decoder {
   claim never panics
   claim terminates
