@@ -308,13 +308,13 @@ inline fn Decoder.decode<E>(
     invariant @outlook(is_skimming, chunk, at) == expected
     decreases (chunk.size - at, @depth)
 
-    step = if @stack[@depth].shape is :raw {
+    progress = if @stack[@depth].shape is :raw {
       @read_raw(chunk, edit at, visit)
     } else {
       @read_fields(chunk, edit at, is_skimming, visit)
     }
 
-    match step {
+    match progress {
       :opened => {}
       :starved => break
       :closed if @depth > 0 => @close(visit)
@@ -333,14 +333,14 @@ inline fn Decoder.decode<E>(
 }
 
 // Why the reading of a frame stopped: a child was opened, the frame ended, or the chunk did.
-type Step = opened | closed | starved
+type Progress = opened | closed | starved
 
 inline fn Decoder.read_raw<E>(
   edit self,
   chunk: [u8],
   edit at: Size,
   visit: fn(Field) fails E,
-) -> Step fails E {
+) -> Progress fails E {
   proved require @is_inside(chunk, at) and @stack[@depth].shape is :raw
   claim identical(self, Decoder { ..old self, delivered: @delivered }) and at >= old at
   claim if succeeds { result is not :opened and @is_after(result, chunk, at) }
@@ -380,7 +380,7 @@ inline fn Decoder.read_fields<E>(
   edit at: Size,
   is_skimming: Bool,
   visit: fn(Field) fails E,
-) -> Step fails Rejected | E {
+) -> Progress fails Rejected | E {
   proved require @is_inside(chunk, at) and @stack[@depth].shape is not :raw
 
   spec expected = (old self).outlook(is_skimming, chunk, old at)

@@ -56,8 +56,8 @@ spec fn Decoder.is_inside(self, chunk: [u8], at: Int) -> Bool {
 }
 
 // Whether a step of `decode` left the decoder ready for the next one.
-spec fn Decoder.is_after(self, step: Step, chunk: [u8], at: Int) -> Bool {
-  match step {
+spec fn Decoder.is_after(self, progress: Progress, chunk: [u8], at: Int) -> Bool {
+  match progress {
     :opened => @is_inside(chunk, at)
     :closed => @is_inside(chunk, at) and @held.size == 0
     :starved => can_be_at(@stack[@depth], @held, @position + chunk.size)
@@ -80,10 +80,16 @@ spec fn Decoder.outlook(self, is_skimming: Bool, chunk: [u8], at: Int) -> State 
 }
 
 // The same, where `decode` has yet to act on a step.
-spec fn Decoder.outlook_after(self, step: Step, is_skimming: Bool, chunk: [u8], at: Int) -> State {
-  require step is :starved or 0 <= at <= chunk.size
+spec fn Decoder.outlook_after(
+  self,
+  progress: Progress,
+  is_skimming: Bool,
+  chunk: [u8],
+  at: Int,
+) -> State {
+  require progress is :starved or 0 <= at <= chunk.size
 
-  match step {
+  match progress {
     :opened => @outlook(is_skimming, chunk, at)
     :starved => @state_at(chunk.size)
     :closed if @depth > 0 => reader.read(@setup(is_skimming), @state_at(at).closed(), chunk[at..])
