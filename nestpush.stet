@@ -18,7 +18,9 @@ import ./rules/headers
 import ./rules/reader { Event, Open, Setup, State }
 
 pub type Table = paths.Table
+pub type Step = paths.Step
 pub type BadPath = paths.BadPath
+pub type BadLimit = paths.BadLimit
 
 pub const max_message_size = 1 << 62
 pub const default_max_depth = 64

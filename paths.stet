@@ -1,6 +1,7 @@
 // Compiles the wanted paths into a table that the decoder steps through, one lookup for each field.
 //
-// The table is a trie. A field's node depends only on its container's node and its own number.
+// The table is a trie. A field's node depends only on its container's node and its own number,
+// unless the decoder finds that it's past that node's limit.
 
 part proofs/table
 
@@ -18,6 +19,10 @@ pub const unwanted: NodeId = 0
 // The node of the message itself.
 pub const root: NodeId = 1
 
+// One step of a path. With a limit, it only matches that many fields in each container: the first
+// ones with its number, of any kind.
+pub data Step { number: Int, limit: Int? = none }
+
 // Each case has the position of the path in the list.
 pub type BadPath = empty(Size) | bad_number(Size) | duplicate(Size)
 
@@ -31,34 +36,55 @@ BadPath is Shown {
   }
 }
 
+// These aren't cases of BadPath, so that a program with no limits doesn't have to handle them.
+pub type BadLimit = below_one(Size) | conflict(Size)
+
+BadLimit is Shown {
+  fn text(self) -> Text {
+    match self {
+      :below_one(path) => "path {path} has a limit below 1"
+      :conflict(path) => "path {path} disagrees with an earlier one about a step's limit"
+    }
+  }
+}
+
+// A table numbers its limits from 0, and each decoder keeps its own count for each of them.
+pub data Limit { most: Int, index: Size }
+
 data Edge { number: FieldNumber, target: NodeId }
 
 pub type Node {
   // The longest wanted path that the field is at or inside, or none if it's only on the way to one.
   pub readonly path: Size?,
+  pub readonly limit: Limit? = none,  // That of the step that leads here.
+  pub readonly step_count: Size = 0,  // How many steps lead on from here.
+  pub readonly unlisted: NodeId,      // The node of a child that none of them matches.
   direct: [NodeId; direct_numbers],
   sorted: List<Edge>,
-  unlisted: NodeId,
 
   // A place that's on a path has a node of its own. This is none in the nodes that the rest share.
   place: ProofOnly<List<Int>?>,
 }
 
 // A copy shares the nodes, so many decoders can use one table.
-pub type Table { nodes: Frozen<List<Node>>, pub readonly paths: ProofOnly<List<List<Int>>> }
+pub type Table {
+  nodes: Frozen<List<Node>>,
+  limit_count: Size,
+  pub readonly paths: ProofOnly<List<List<Step>>>,
+}
   // Stepping from the root by a field's place leads to a node that says what the paths do.
   claim stands_for(@nodes.value, @paths, root, [])
   claim every id in 0..@nodes.value.size { has_right_children(@nodes.value, @paths, id) }
 
 // Whether a node gives the right answers for the fields at a place.
-spec fn stands_for(nodes: [Node], paths: [List<Int>], id: Int, place: [Int]) -> Bool {
+spec fn stands_for(nodes: [Node], paths: [List<Step>], id: Int, place: [Int]) -> Bool {
   0 <= id < nodes.size
     and nodes[id].path == wanted.path_of(paths, place)
     and (id == unwanted) == wanted.is_irrelevant(paths, place)
     and nodes[id].place == if wanted.is_on_a_path(paths, place) { some(place) } else { none }
 }
 
-spec fn has_right_children(nodes: [Node], paths: [List<Int>], id: Int) -> Bool {
+spec fn has_right_children(nodes: [Node], paths: [List<Step>], id: Int) -> Bool {
   require 0 <= id < nodes.size
 
   every number: FieldNumber {
@@ -91,6 +117,18 @@ pub proof fn child_is_for_field(table: Table, id: NodeId, place: [Int], number: 
 
 // Each path lists field numbers from the outside in. A path to a container asks for all it holds.
 pub fn Table.compile(paths: [List<Int>]) -> Table fails BadPath {
+  claim succeeds == wanted.are_valid(wanted.without_limits(paths))
+  claim if succeeds { result.paths == wanted.without_limits(paths) }
+
+  steps = paths.map(path => path.map(number => Step { number }))
+  Table.compile_limited(steps) catch BadLimit(_) {
+    panic("a limit was refused, but there are none")
+  }
+}
+
+// The same, but any step may have a limit. Paths that begin with the same numbers have to agree on
+// the limits of those steps.
+pub fn Table.compile_limited(paths: [List<Step>]) -> Table fails BadPath | BadLimit {
   claim succeeds == wanted.are_valid(paths)
   claim if succeeds { result.paths == paths }
 
@@ -98,7 +136,7 @@ pub fn Table.compile(paths: [List<Int>]) -> Table fails BadPath {
 
   // After the drafts' nodes, each path has one for the unlisted fields that are inside it.
   first_leaf = root + drafts.size
-  var nodes: List<Node> = [leaf(none, unwanted)]
+  var nodes: List<Node> = [leaf(none, unwanted)], limit_count: Size = 0
   for index, draft in drafts {
     invariant nodes.size == root + index and is_leaf(nodes[unwanted], none, unwanted)
     invariant every done in 0..index {
@@ -107,7 +145,10 @@ pub fn Table.compile(paths: [List<Int>]) -> Table fails BadPath {
 
     // A parent always comes before its children, so it has inherited its path by now.
     path = draft.path else nodes[draft.parent].path
-    nodes.push(branch(draft, path, if path is some(outer) { first_leaf + outer } else { unwanted }))
+    unlisted = if path is some(outer) { first_leaf + outer } else { unwanted }
+    limit = draft.limit.map(most => Limit { most, index: limit_count })
+    if limit is not none { limit_count += 1 }
+    nodes.push(branch(draft, path, limit, unlisted))
   }
 
   for index in 0..paths.size {
@@ -121,7 +162,7 @@ pub fn Table.compile(paths: [List<Int>]) -> Table fails BadPath {
     nodes.push(leaf(index, nodes.size))
   }
 
-  Table { nodes: Frozen.of(nodes), paths: proof_only(paths) }
+  Table { nodes: Frozen.of(nodes), limit_count, paths: proof_only(paths) }
 }
 
 // This isn't a method, since the package's users would then see it. If it were `pub`, each of their
@@ -131,6 +172,8 @@ internal fn node(table: Table, id: NodeId) -> read Node {
 
   table.nodes.value[id]
 }
+
+internal fn limits_in(table: Table) -> Size { table.limit_count }
 
 // Returns the node of a field in this container.
 pub inline fn Node.child(self, number: FieldNumber) -> NodeId {
@@ -145,7 +188,7 @@ fn leaf(path: Size?, id: NodeId) -> Node {
   Node { path, direct: [id; direct_numbers], sorted: [], unlisted: id, place: proof_only(none) }
 }
 
-fn branch(draft: Draft, path: Size?, unlisted: NodeId) -> Node {
+fn branch(draft: Draft, path: Size?, limit: Limit?, unlisted: NodeId) -> Node {
   claim result.path == path and result.place == some(draft.place)
   claim has_children(result, draft, unlisted)
 
@@ -174,18 +217,27 @@ fn branch(draft: Draft, path: Size?, unlisted: NodeId) -> Node {
     every i in 0..j { sorted[i].number <= sorted[j].number }
   }
 
-  Node { path, direct, sorted, unlisted, place: proof_only(some(draft.place)) }
+  Node {
+    path,
+    limit,
+    step_count: draft.children.size,
+    unlisted,
+    direct,
+    sorted,
+    place: proof_only(some(draft.place)),
+  }
 }
 
 // One prefix of the wanted paths. The draft at position `index` becomes the node `root + index`.
 data Draft {
   parent: NodeId,
   path: Size? = none,
+  limit: Int? = none,
   children: Map<FieldNumber, NodeId> = Map(),
   place: ProofOnly<List<Int>>,
 }
 
-fn draft_trie(paths: [List<Int>]) -> List<Draft> fails BadPath {
+fn draft_trie(paths: [List<Step>]) -> List<Draft> fails BadPath | BadLimit {
   claim succeeds == wanted.are_valid(paths)
   claim if succeeds { is_trie(result, paths) and has_paths(result, paths) }
 
@@ -194,32 +246,44 @@ fn draft_trie(paths: [List<Int>]) -> List<Draft> fails BadPath {
     invariant wanted.are_valid(paths[..index])
     invariant is_trie(drafts, paths) and has_paths(drafts, paths[..index])
 
-    if path.is_empty() { fail :empty(index) }
+    if path.is_empty() { fail BadPath.empty(index) }
     var at: Size = 0
     for done, step in path {
       invariant is_trie(drafts, paths) and has_paths(drafts, paths[..index])
-      invariant at < drafts.size and drafts[at].place == path[..done]
-      invariant every number in path[..done] { 1 <= number < 1 << 62 }
-      invariant every draft in drafts { draft.place.size >= done or follows(draft, path) }
+      invariant at < drafts.size and drafts[at].place == wanted.numbers(path)[..done]
+      invariant every number in wanted.numbers(path)[..done] { 1 <= number < 1 << 62 }
+      invariant every draft in drafts {
+        draft.place.size >= done or follows(draft, wanted.numbers(path))
+      }
 
-      number = FieldNumber.of(step) else fail :bad_number(index)
-      at = add_child(edit drafts, at, number, proof_only(paths), proof_only(paths[..index]))
+      number = FieldNumber.of(step.number) else fail BadPath.bad_number(index)
+      if step.limit is some(most) and most < 1 { fail BadLimit.below_one(index) }
+      at = add_child(
+        edit drafts,
+        at,
+        number,
+        step.limit,
+        proof_only(paths),
+        proof_only(paths[..index]),
+      )
+      if drafts[at].limit != step.limit { fail BadLimit.conflict(index) }
     }
 
-    if drafts[at].path is not none { fail :duplicate(index) }
+    if drafts[at].path is not none { fail BadPath.duplicate(index) }
     drafts[at].path = index
   }
 
   drafts
 }
 
-// Returns the position of a draft's child, which is added if it's new.
+// Returns the position of a draft's child, which is added with this limit if it's new.
 fn add_child(
   edit drafts: List<Draft>,
   at: Size,
   number: FieldNumber,
-  paths: ProofOnly<List<List<Int>>>,
-  earlier: ProofOnly<List<List<Int>>>,
+  limit: Int?,
+  paths: ProofOnly<List<List<Step>>>,
+  earlier: ProofOnly<List<List<Step>>>,
 ) -> Size {
   proved require at < drafts.size and is_trie(drafts, paths) and has_paths(drafts, earlier)
   proved require wanted.is_on_a_path(paths, drafts[at].place + [number])
@@ -237,8 +301,8 @@ fn add_child(
   if drafts[at].children.get(number) is some(child) { return child - root }
   spec place = drafts[at].place + [number]
   prove every draft in drafts { draft.place != place }
-  prove every path in earlier { not place.is_prefix_of(path) }
+  prove every path in earlier { not place.is_prefix_of(wanted.numbers(path)) }
   drafts[at].children[number] = root + drafts.size
-  drafts.push(Draft { parent: root + at, place: proof_only(place) })
+  drafts.push(Draft { parent: root + at, limit, place: proof_only(place) })
   drafts.size - 1
 }

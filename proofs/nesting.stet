@@ -1,16 +1,17 @@
 // Shows what's always true of the fields that the plain reader has open.
 
+import ../nestpush { Step }
 import ../rules/headers { Header }
 import ../rules/reader { Open, Setup, State }
 import ../rules/wanted
 
-pub spec fn are_nested(paths: [List<Int>], open: [Open]) -> Bool {
+pub spec fn are_nested(paths: [List<Step>], open: [Open]) -> Bool {
   (every field in open { is_sound(paths, field) }) and every inner in 0..open.size {
     every outer in 0..inner { can_hold(paths, open[outer], open[inner]) }
   }
 }
 
-spec fn is_sound(paths: [List<Int>], field: Open) -> Bool {
+spec fn is_sound(paths: [List<Step>], field: Open) -> Bool {
   (field.label is none) == (wanted.path_of(paths, field.place) is none) and match field.shape {
     :raw => not field.may_skip or field.label is none
     :counted => not field.may_skip or wanted.is_irrelevant(paths, field.place)
@@ -19,7 +20,7 @@ spec fn is_sound(paths: [List<Int>], field: Open) -> Bool {
 }
 
 // What's inside a wanted field is wanted, and what's inside one that may be skipped is irrelevant.
-spec fn can_hold(paths: [List<Int>], outer: Open, inner: Open) -> Bool {
+spec fn can_hold(paths: [List<Step>], outer: Open, inner: Open) -> Bool {
   inner.end <= outer.end
     and (outer.label is none or inner.label is not none)
     and (not outer.may_skip or wanted.is_irrelevant(paths, inner.place))
@@ -55,7 +56,7 @@ pub proof fn reading_stays_nested(setup: Setup, state: State, bytes: [u8]) {
   }
 }
 
-pub proof fn skipping_stays_nested(paths: [List<Int>], state: State, size: Int) {
+pub proof fn skipping_stays_nested(paths: [List<Step>], state: State, size: Int) {
   require are_nested(paths, state.open)
   claim are_nested(paths, state.skipped(size).open)
 }

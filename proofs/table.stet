@@ -14,7 +14,7 @@ spec fn has_children(node: Node, draft: Draft, unlisted: Int) -> Bool {
   }
 }
 
-spec fn is_made_from(node: Node, draft: Draft, paths: [List<Int>], first_leaf: Int) -> Bool {
+spec fn is_made_from(node: Node, draft: Draft, paths: [List<Step>], first_leaf: Int) -> Bool {
   node.path == wanted.path_of(paths, draft.place)
     and node.place == some(draft.place)
     and has_children(
@@ -25,7 +25,7 @@ spec fn is_made_from(node: Node, draft: Draft, paths: [List<Int>], first_leaf: I
 }
 
 // Each draft has a place of its own, and is linked both ways to the one a step before it.
-spec fn is_trie(drafts: [Draft], paths: [List<Int>]) -> Bool {
+spec fn is_trie(drafts: [Draft], paths: [List<Step>]) -> Bool {
   drafts.size > 0
     and drafts[0].place.is_empty()
     and drafts[0].parent == unwanted
@@ -49,10 +49,10 @@ spec fn is_trie(drafts: [Draft], paths: [List<Int>]) -> Bool {
 }
 
 // Each of these paths can be followed to its end, and is marked there and nowhere else.
-spec fn has_paths(drafts: [Draft], paths: [List<Int>]) -> Bool {
+spec fn has_paths(drafts: [Draft], paths: [List<Step>]) -> Bool {
   every draft in drafts {
-    draft.path == paths.find_where(path => path == draft.place)
-      and every path in paths { follows(draft, path) }
+    draft.path == paths.find_where(path => wanted.numbers(path) == draft.place)
+      and every path in paths { follows(draft, wanted.numbers(path)) }
   }
 }
 

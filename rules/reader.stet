@@ -2,11 +2,11 @@
 // and knows nothing of chunks or of the compiled table.
 
 import ../format { Shape }
-import ../nestpush { Reason }
+import ../nestpush { Reason, Step }
 import ./headers { Header }
 import ./wanted
 
-pub spec data Setup { paths: List<List<Int>>, max_depth: Int, is_skimming: Bool = false }
+pub spec data Setup { paths: List<List<Step>>, max_depth: Int, is_skimming: Bool = false }
 
 // Which wanted field something came from, in the terms of nestpush.Field.
 pub spec data Label { path: Int, number: Int, offset: Int, parent: Int? }
@@ -126,7 +126,7 @@ pub spec fn field_of(setup: Setup, state: State, header: Header, offset: Int) ->
 }
 
 // The label of a field that's directly inside the last of these, or none if it isn't wanted.
-pub spec fn label_of(paths: [List<Int>], around: [Open], number: Int, offset: Int) -> Label? {
+pub spec fn label_of(paths: [List<Step>], around: [Open], number: Int, offset: Int) -> Label? {
   container = try around.last()
   path = try wanted.path_of(paths, container.place + [number])
   Label {

@@ -18,8 +18,17 @@ import acme/nestpush { Decoder, Table }
 
 data TooMany {}
 
+// A program with no limits only has these failures to handle.
+fn compile(paths: [List<Int>]) -> Table {
+  Table.compile(paths) catch e {
+    match e {
+      :empty(path) | :bad_number(path) | :duplicate(path) => panic("path {path} is bad")
+    }
+  }
+}
+
 fn main() {
-  var decoder = Decoder.new(Table.compile([[1], [3, 1]])), paths = List<Int>()
+  var decoder = Decoder.new(compile([[1], [3, 1]])), paths = List<Int>()
   _ = decoder.push([0x04, 5, 0x0f], field => paths.push(field.path))
   _ = decoder.skim([0x04, 6, 0x00, 0x00], field => {
     if paths.size > 1 { fail TooMany {} }

@@ -1,7 +1,7 @@
 // Runs the real decoder, and records what it does in the model's terms.
 
 import random { Rng }
-import ../nestpush { Decoder, Field, Table }
+import ../nestpush { Decoder, Field, Step, Table }
 import ./model
 
 // How a caller treats skip requests. An erratic one chooses again for each chunk, between `push`
@@ -18,6 +18,16 @@ pub type Run {
   // Where the caller skimmed or skipped, in order.
   pub lapses: List<model.Span> = [],
 }
+
+// Reads paths as the demo writes them, such as "2.1:1 3".
+pub fn parse(paths: Str) -> List<List<Step>> {
+  paths.words().map(path => path.split('.').map(step => {
+    (number, limit) = step.cut(':')
+    Step { number: whole_number(number), limit: limit.map(whole_number) }
+  }))
+}
+
+fn whole_number(text: Str) -> Int { text.to_int() else panic("{text} isn't a number") }
 
 pub fn Run.new(paths: [List<Int>], max_depth: u32 = 64) -> Run {
   Run { decoder: Decoder.new(Table.compile(paths), max_depth) }
