@@ -10,6 +10,7 @@ must terminate
 
 part proofs/decoder
 
+import ./counts { Counts }
 import ./format { PartialHeader, Shape, max_header_size }
 import ./paths { NodeId }
 import ./proofs/nesting
@@ -110,6 +111,7 @@ pub type Decoder {
   depth: Size = 0,
 
   held: PartialHeader = PartialHeader(),
+  counts: Counts,
 
   // The stack as the plain reader would have it, and all that has been passed to a `visit`.
   open_fields: ProofOnly<List<Open>> = proof_only(reader.start().open),
@@ -177,7 +179,8 @@ spec fn events_for(label: reader.Label?, value: Value) -> [Event] {
   }
 }
 
-// This allocates the stack, which has room for max_depth containers inside one another.
+// This allocates the stack, which has room for max_depth containers inside one another, and a
+// count for each of the table's limits.
 pub fn Decoder.new(table: Table, max_depth: u32 = default_max_depth) -> Decoder {
   claim result.state() == reader.start()
   claim result.setup(false) == Setup { paths: table.paths, max_depth }
@@ -192,7 +195,8 @@ pub fn Decoder.new(table: Table, max_depth: u32 = default_max_depth) -> Decoder 
     skip_depth: 0,
   }
 
-  Decoder { table, stack: List.filled(Int(max_depth) + 2, message) }
+  counts = Counts.new(paths.limits_in(table))
+  Decoder { table, stack: List.filled(Int(max_depth) + 2, message), counts }
 }
 
 // Decodes the next chunk, which may have any size, and calls `visit` with each wanted field in it.
@@ -399,7 +403,6 @@ inline fn Decoder.read_fields<E>(
 
   base = @position
   end = @stack[@depth].end - base
-  container = paths.node(@table, @stack[@depth].node)
   skips_counted = is_skimming and @depth + 2 < @stack.size
   loop {
     invariant at <= chunk.size  // This stands alone so that an importer's build can use it.
@@ -407,6 +410,7 @@ inline fn Decoder.read_fields<E>(
     invariant @outlook(is_skimming, chunk, at) == expected
     decreases chunk.size - at
 
+    container = paths.node(@table, @stack[@depth].node)
     if @held.size == 0 {
       at = pass_unwanted(
         chunk,
@@ -447,7 +451,8 @@ inline fn Decoder.read_fields<E>(
       return :closed
     }
 
-    node = container.child(number)
+    named = container.child(number)
+    node = if @counts.size() == 0 { named } else { @count_field(named) }
     proof paths.child_is_for_field(@table, @stack[@depth].node, @open_fields[@depth].place, number)
     spec field = reader.field_of(setup, @state_at(at), header.meaning(), offset)
     prove field.label == label_at(@table, @stack, node, number, offset, @depth)
@@ -489,6 +494,17 @@ inline fn Decoder.read_fields<E>(
   proof unfold reader.read(@setup(is_skimming), @state_at(at), chunk[at..])
   if @stack[@depth].shape is :marked { @reject(:unclosed, base + at) }
   :closed
+}
+
+// Counts a field of the innermost frame against its step's limit, if there is one. `named` is the
+// node that its number leads to. Returns that, or an unlisted field's node if it's past the limit.
+fn Decoder.count_field(edit self, named: NodeId) -> NodeId {
+  limit = paths.node(@table, named).limit else return named
+  frame = @stack[@depth]
+  matched = @counts.get(limit.index, frame.start)
+  if matched >= limit.most { return paths.node(@table, frame.node).unlisted }
+  @counts.set(limit.index, frame.start, matched + 1)
+  named
 }
 
 // Where the next header starts, which may be in an earlier chunk.

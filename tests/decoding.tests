@@ -9,7 +9,7 @@ import ./model
 import ./samples
 
 // Each generated seed is used for this many messages.
-const rounds = 20
+const rounds = 40
 
 test "a valid message gives the model's fields, however it's cut" (seed: Int) {
   var rng = random.new(seed)
@@ -57,7 +57,7 @@ test "a long wanted value comes out whole, in one piece or in several" {
 test "decoders that share a table can run at the same time" (seed: Int) {
   var rng = random.new(seed)
   paths = samples.paths(edit rng)
-  table = Table.compile(paths)
+  table = driver.compile(paths)
   messages = List.filled_by(3, _ => samples.message(edit rng))
   found = tasks.map(messages, message => {
     var run = Run { decoder: Decoder.new(table) }
@@ -76,7 +76,7 @@ test "a message that's cut short anywhere is truncated" (seed: Int) {
   var rng = random.new(seed)
   message = samples.message(edit rng)
   for size in 0..min(message.size, 200) {
-    ending = driver.outcome(message[..size], [[1]], :feeds_all, 50, edit rng).ending
+    ending = driver.outcome(message[..size], driver.parse("1"), :feeds_all, 50, edit rng).ending
     expect ending == :rejected(model.Rejected { reason: :truncated, offset: size })
   }
 }

@@ -20,10 +20,10 @@ pub type Run {
 }
 
 // Reads paths as the demo writes them, such as "2.1:1 3".
-pub fn parse(paths: Str) -> List<List<Step>> {
+pub fn parse(paths: Str) -> List<List<model.Step>> {
   paths.words().map(path => path.split('.').map(step => {
     (number, limit) = step.cut(':')
-    Step { number: whole_number(number), limit: limit.map(whole_number) }
+    model.Step { number: whole_number(number), limit: limit.map(whole_number) }
   }))
 }
 
@@ -31,6 +31,17 @@ fn whole_number(text: Str) -> Int { text.to_int() else panic("{text} isn't a num
 
 pub fn Run.new(paths: [List<Int>], max_depth: u32 = 64) -> Run {
   Run { decoder: Decoder.new(Table.compile(paths), max_depth) }
+}
+
+pub fn compile(paths: [List<model.Step>]) -> Table {
+  Table.compile_limited(paths.map(path => path.map(step => Step {
+    number: step.number,
+    limit: step.limit,
+  })))
+}
+
+pub fn Run.limited(paths: [List<model.Step>], max_depth: u32 = 64) -> Run {
+  Run { decoder: Decoder.new(compile(paths), max_depth) }
 }
 
 pub fn Run.push(edit self, chunk: [u8]) -> nestpush.Request {
@@ -102,13 +113,13 @@ fn size_to_skip(habit: Habit, most: Size, edit rng: Rng) -> Size? {
 // Feeds the input to a new decoder.
 pub fn outcome(
   input: [u8],
-  paths: [List<Int>],
+  paths: [List<model.Step>],
   habit: Habit,
   largest: Size,
   edit rng: Rng,
   max_depth: u32 = 64,
 ) -> model.Outcome {
-  var run = Run.new(paths, max_depth)
+  var run = Run.limited(paths, max_depth)
   run.feed(input, habit, largest, edit rng)
 }
 

@@ -1,9 +1,19 @@
 // Tests of paths whose steps have limits.
 
-import ../nestpush { BadLimit, BadPath, Table }
-import ./driver
+import codec
+import ../nestpush { BadLimit, BadPath, Decoder, Table }
+import ./driver { Run }
+import ./model
 
-fn compile(paths: Str) -> Table { Table.compile_limited(driver.parse(paths)) }
+fn compile(paths: Str) -> Table { driver.compile(driver.parse(paths)) }
+
+fn start(paths: Str) -> Run { Run.limited(driver.parse(paths)) }
+
+fn hex(text: Str) -> List<u8> {
+  codec.from_hex(text.replace(" ", "")) else panic("{text} isn't hex")
+}
+
+fn values(run: Run) -> List<model.Value> { run.fields.map(field => field.value) }
 
 test "a limit below 1 is refused" {
   expect compile("1:0") fails BadLimit.below_one(0)
@@ -21,4 +31,43 @@ test "it's the first bad path that's named, whether for its numbers or its limit
   expect compile("1:1 2 0 1.2") fails BadPath.bad_number(2)
   expect compile("1:1 2 1:1 3:0") fails BadPath.duplicate(2)
   expect "{each(BadLimit.below_one(2), BadLimit.conflict(2))}".starts_with("path 2 ")
+}
+
+test "each container counts afresh" {
+  message = hex("06 06 08 07 08 08 0c 09 06 04 0c 01 08 05 00")
+  var run = start("1.2:1"), with_more = start("1.2:1 1.3")
+  expect run.push(message) == :done(15) and with_more.push(message) == :done(15)
+  expect values(run) == [:integer(7), :integer(5)]
+  expect values(with_more) == [:integer(7), :integer(9), :integer(1), :integer(5)]
+}
+
+test "a field past its limit comes out under a shorter path that's around it" {
+  var run = start("1 1.2:1")
+  _ = run.push(hex("06 04 08 07 08 08 00"))
+  expect run.fields.map(field => (field.path, field.value))
+    == [(0, :begin), (1, :integer(7)), (0, :integer(8)), (0, :end)]
+}
+
+test "a field of any kind uses up a limit" {
+  var run = start("1:1.2")
+  _ = run.push(hex(each("04 09", "05 00", "05 01 61", "06 00", "07 00")))
+  expect run.push(hex("06 02 08 07 00")) == :done(5) and run.fields.is_empty()
+}
+
+test "a limit may be as large as an Int" {
+  var run = start("1:{Int.max_value()}")
+  expect run.push(hex("04 07 04 08 00")) == :done(5) and run.fields.size == 2
+}
+
+test "decoders that share a table count separately, and so does a copy" {
+  table = compile("1:2")
+  var first = Run { decoder: Decoder.new(table) }, second = Run { decoder: Decoder.new(table) }
+  _ = first.push(hex("04 01"))
+  var third = copy first
+  _ = second.push(hex("04 02 04 03 04 04"))
+  _ = first.push(hex("04 05 04 06"))
+  _ = third.push(hex("04 07 04 08"))
+  expect values(first) == [:integer(1), :integer(5)]
+  expect values(second) == [:integer(2), :integer(3)]
+  expect values(third) == [:integer(1), :integer(7)]
 }

@@ -1,6 +1,8 @@
 // A plain decoder to compare the real one with. It has the whole message in memory, recurses, and
 // reads a bit at a time. It's written from the format's description, and uses none of the package.
 
+pub data Step { number: Int, limit: Int? = none }
+
 pub type Value = integer(u64) | bytes(data: List<u8>, total: Int) | begin | end
 
 pub data Field { path: Int, number: Int, offset: Int, parent: Int?, value: Value }
@@ -24,10 +26,17 @@ pub data Reading {
 // called `skip`. An unwanted counted container is only checked up to the first lapse that it meets.
 pub data Options { max_depth: Int = 64, lapses: List<Span> = [] }
 
+// The message, or a container that's being read.
+data Container {
+  matching: List<Int>,   // The paths that it's on the way to, at or inside.
+  seen: List<Int> = [],  // The numbers of its fields so far.
+}
+
 type Reader {
   input: [u8],
-  paths: [List<Int>],
+  paths: [List<Step>],
   options: Options,
+  open: List<Container>,
   at: Int = 0,
   counted_ends: List<Int> = [1 << 62],  // It starts with the format's limit on a message.
   fields: List<Field> = [],
@@ -35,8 +44,8 @@ type Reader {
   skippable: List<Span> = [],
 }
 
-pub fn read(input: [u8], paths: [List<Int>], options: Options = Options {}) -> Reading {
-  var reader = Reader { input, paths, options }
+pub fn read(input: [u8], paths: [List<Step>], options: Options = Options {}) -> Reading {
+  var reader = Reader { input, paths, options, open: [Container { matching: range(paths.size) }] }
   ending = {
     reader.read_fields([], none, false)
     Ending.done(reader.at)
@@ -97,12 +106,12 @@ fn Reader.read_fields(edit self, outer: [Int], parent: Int?, is_counted: Bool) f
 }
 
 fn Reader.read_field(edit self, place: [Int], kind: Int, offset: Int, parent: Int?) fails Rejected {
-  path = range(@paths.size)
-    .filter(i => place.first_items(@paths[i].size) == @paths[i])
-    .max_by(i => @paths[i].size)
-  leads_to_one = @paths.any(wanted => wanted.first_items(place.size) == place)
+  depth = place.size - 1
+  matching = @open[depth].matching.filter(i => @would_match(i, depth, place[depth]))
+  @open[depth].seen.push(place[depth])
+  path = matching.filter(i => @paths[i].size <= place.size).max_by(i => @paths[i].size)
   field = path.map(index => {
-    Field { path: index, number: place[place.size - 1], offset, parent, value: :begin }
+    Field { path: index, number: place[depth], offset, parent, value: :begin }
   })
 
   if kind == 0 {
@@ -117,11 +126,13 @@ fn Reader.read_field(edit self, place: [Int], kind: Int, offset: Int, parent: In
   } else {
     end = if kind == 2 { some(@contents_end(offset)) } else { none }
     if place.size > @options.max_depth { reject(:too_deep, offset) }
-    if end is some(stop) and path is none and not leads_to_one {
+    @open.push(Container { matching })
+    if end is some(stop) and matching.is_empty() {
       @skippable.push(Span { start: @at, end: stop })
       lapse = @options.lapses.first_where(span => span.end >= @at and span.start < stop)
       if lapse is some(span) {
         @check_start(place, offset, max(span.start, @at), stop)
+        _ = @open.pop()
         return @pass(stop)
       }
     }
@@ -130,10 +141,19 @@ fn Reader.read_field(edit self, place: [Int], kind: Int, offset: Int, parent: In
     if end is some(stop) { @counted_ends.push(stop) }
     @read_fields(place, offset, end is not none)
     if end is not none { _ = @counted_ends.pop() }
+    _ = @open.pop()
     @report(field, :end)
   }
 
   if path is not none { @wanted.push(Span { start: offset, end: @at }) }
+}
+
+// Whether a path that matches an open container would match its next field, if that had this
+// number.
+fn Reader.would_match(self, path: Int, depth: Int, number: Int) -> Bool {
+  step = @paths[path].get(depth) else return true
+  earlier = @open[depth].seen.count(other => other == number)
+  step.number == number and not (step.limit is some(limit) and earlier >= limit)
 }
 
 // Looks for damage in a counted container's contents, as if the input ended at `cut`.
@@ -142,6 +162,7 @@ fn Reader.check_start(self, place: [Int], offset: Int, cut: Int, end: Int) fails
     input: @input.first_items(cut),
     paths: @paths,
     options: Options { max_depth: @options.max_depth },
+    open: @open,
     at: @at,
     counted_ends: @counted_ends + [end],
   }
@@ -159,7 +180,7 @@ test "the model reads a message that was worked by hand" {
   message: List<u8> = [
     0x04, 0x81, 0x2c, 0x0a, 4, 0x05, 2, 'h', 'i', 0x0f, 0x80, 0x80, 7, 0x00, 0x00,
   ]
-  reading = read(message, [[3], [1]])
+  reading = read(message, [[Step { number: 3 }], [Step { number: 1 }]])
   expect reading.outcome.ending == :done(15)
   expect reading.outcome.fields == [
     Field { path: 1, number: 1, offset: 0, parent: none, value: :integer(300) },

@@ -6,13 +6,22 @@ import ./model
 
 const numbers: List<Int> = [1, 1, 1, 2, 2, 2, 31, 32, 5000, (1 << 62) - 1]
 
-pub fn paths(edit rng: Rng) -> List<List<Int>> {
+// Half of the lists have no limits.
+pub fn paths(edit rng: Rng) -> List<List<model.Step>> {
   var distinct = Set<List<Int>>()
   for _ in 0..rng.below(5) {
     distinct.add(List.filled_by(1 + rng.below(4), _ => any_number(edit rng)))
   }
 
-  distinct.keys()
+  has_limits = rng.below(2) == 0
+  var limits = Map<List<Int>, Int>()  // Paths share the limits of the steps that they begin with.
+  distinct.keys().map(path => List.filled_by(path.size, at => {
+    limit = limits.get_or_insert(path[..=at], [0, 1, 1, 1, 1, 2, 2, 3][rng.below(8)])
+    model.Step {
+      number: path[at],
+      limit: if has_limits and limit > 0 { some(limit) } else { none },
+    }
+  }))
 }
 
 pub fn message(edit rng: Rng) -> List<u8> {

@@ -10,7 +10,7 @@ import ./model
 import ./samples
 
 // Each generated seed is used for this many messages.
-const rounds = 10
+const rounds = 20
 
 test "honoring skips gives the same fields as feeding every byte" (seed: Int) {
   var rng = random.new(seed)
@@ -32,7 +32,7 @@ test "no skip is offered over any byte of a wanted field" (seed: Int) {
     message = samples.message(edit rng)
     paths = samples.paths(edit rng)
     wanted = model.read(message, paths).wanted
-    var run = Run.new(paths)
+    var run = Run.limited(paths)
     _ = run.feed(message, :erratic, 5, edit rng)
     for offer in run.offers {
       expect wanted.all(field => max(offer.start, field.start) >= min(offer.end, field.end))
@@ -48,7 +48,7 @@ test "each offer reaches the end of the outermost field that could be skipped" (
     paths = samples.paths(edit rng)
     skippable = model.read(message, paths).skippable
     for habit in Habit.all {
-      var run = Run.new(paths)
+      var run = Run.limited(paths)
       _ = run.feed(message, habit, 30, edit rng)
       for offer in run.offers {
         around = skippable.filter(span => span.start <= offer.start < span.end)
@@ -82,7 +82,7 @@ test "any mix of calls finds just the damage that it didn't skim or skip" (seed:
     max_depth = rng.below(7)
     for habit in [Habit.erratic, :pushes_and_skips] {
       for largest in [3, 12, 60] {
-        var run = Run.new(paths, u32(max_depth))
+        var run = Run.limited(paths, u32(max_depth))
         outcome = run.feed(message, habit, largest, edit rng)
         options = model.Options { max_depth, lapses: run.lapses }
         expect outcome == model.read(message, paths, options).outcome
