@@ -91,8 +91,17 @@ data Frame {
   // child that fits the innermost frame fits them all.
   end: Offset,
 
-  // The depth of the outermost frame around or at this one that may be skipped, or 0 for none.
-  skip_depth: Size,
+  // How many of its node's steps could still match a field. One with no limit always could.
+  steps_left: Size = 0,
+
+  // The depth of the outermost frame that may be skipped while this is the innermost, or 0 for
+  // none.
+  skip_depth: Size = 0,
+}
+
+// Whether nothing more could come out of a frame, leaving aside any field that's open inside it.
+fn Frame.is_spent(self, table: Table) -> Bool {
+  (@shape is :raw or @steps_left == 0) and paths.node(table, @node).path is none
 }
 
 type Status = reading | done | rejected(Rejected)
@@ -192,7 +201,7 @@ pub fn Decoder.new(table: Table, max_depth: u32 = default_max_depth) -> Decoder 
     offset: 0,
     start: 0,
     end: max_message_size,
-    skip_depth: 0,
+    steps_left: paths.node(table, paths.root).step_count,
   }
 
   counts = Counts.new(paths.limits_in(table))
@@ -219,7 +228,7 @@ pub fn Decoder.push<E>(edit self, chunk: [u8], visit: fn(Field) fails E) -> Requ
 }
 
 // Like `push`, but it honors skip requests itself as far as the chunk goes. That's faster, and
-// gives the same fields for a valid message, but misses damage inside unwanted counted containers.
+// gives the same fields for a valid message, but misses damage in what it passes over.
 pub fn Decoder.skim<E>(edit self, chunk: [u8], visit: fn(Field) fails E) -> Request
     fails Rejected | E {
   spec expected = reader.read((old self).setup(true), (old self).state().skipped(0), chunk)
@@ -234,17 +243,28 @@ pub fn Decoder.skim<E>(edit self, chunk: [u8], visit: fn(Field) fails E) -> Requ
   claim if succeeds and result is :skip(size) { size == @skippable() }
   claim if succeeds and result is :done(used) { used <= chunk.size }
 
-  if @skippable() > 0 { @skip(0) }
   @decode(chunk, true, visit)
 }
 
 // Returns how many of the next bytes may be left out. They reach to the end of the outermost
-// unwanted counted container or bytes field that the decoder is in.
+// counted container or bytes field that the decoder is in and that nothing more could come out of.
 pub fn Decoder.skippable(self) -> Offset {
   claim result == @state().offer()
 
-  skip_depth = @stack[@depth].skip_depth
-  if @status is :reading and skip_depth > 0 { @stack[skip_depth].end - @position } else { 0 }
+  if @status is not :reading or not @has_offer(0) { return 0 }
+  @stack[@stack[@depth].skip_depth].end - @position
+}
+
+// A frame that has reached its end has to be closed first, or rejected if it's a marked one.
+fn Decoder.has_offer(self, at: Size) -> Bool {
+  @stack[@depth].skip_depth > 0 and @position + at < @stack[@depth].end
+}
+
+// Stops reading what the offer covers as fields, so that it's dropped as unwanted bytes are.
+fn Decoder.give_up(edit self) {
+  @depth = @stack[@depth].skip_depth
+  @stack[@depth].shape = :raw
+  @held = PartialHeader()
 }
 
 // Tells the decoder that the next `size` bytes are being left out. If that's fewer than it offered,
@@ -254,14 +274,12 @@ pub fn Decoder.skip(edit self, size: Offset) {
   claim @state() == (old self).state().skipped(size) and @position == old @position + size
 
   if @skippable() == 0 { return }
-  spec before = @state()
-  prove @stack[@depth].skip_depth == reader.skip_depth(@open_fields)
-  proof nesting.skipping_stays_nested(@table.paths, before, size)
-  @depth = @stack[@depth].skip_depth
-  @open_fields = proof_only(before.skipped(size).open)
-  @stack[@depth].shape = :raw
-  @held = PartialHeader()
+  @give_up()
   @position += size
+
+  // Closing what has ended may let more be skipped. Nothing around an offer is wanted, so no `end`
+  // has to come out.
+  while @stack[@depth].shape is not :marked and @position == @stack[@depth].end { @pop() }
 }
 
 // Call this when the input has ended. It fails unless the whole message has been decoded.
@@ -314,6 +332,7 @@ inline fn Decoder.decode<E>(
     invariant @outlook(is_skimming, chunk, at) == expected
     decreases (chunk.size - at, @depth)
 
+    if is_skimming and @has_offer(at) { @give_up() }
     progress = if @stack[@depth].shape is :raw {
       @read_raw(chunk, edit at, visit)
     } else {
@@ -321,7 +340,7 @@ inline fn Decoder.decode<E>(
     }
 
     match progress {
-      :opened => {}
+      :opened | :spent => {}
       :starved => break
       :closed if @depth > 0 => @close(visit)
       :closed => {
@@ -338,8 +357,9 @@ inline fn Decoder.decode<E>(
   if skippable > 0 { :skip(skippable) } else { :more }
 }
 
-// Why the reading of a frame stopped: a child was opened, the frame ended, or the chunk did.
-type Progress = opened | closed | starved
+// Why the reading of a frame stopped: a child was opened, the rest may be skimmed over, the frame
+// ended, or the chunk did.
+type Progress = opened | spent | closed | starved
 
 inline fn Decoder.read_raw<E>(
   edit self,
@@ -456,6 +476,7 @@ inline fn Decoder.read_fields<E>(
     proof paths.child_is_for_field(@table, @stack[@depth].node, @open_fields[@depth].place, number)
     spec field = reader.field_of(setup, @state_at(at), header.meaning(), offset)
     prove field.label == label_at(@table, @stack, node, number, offset, @depth)
+    is_last = is_skimming and @stack[@depth].skip_depth > 0
     kind = format.kind_of(header.tag)
     if kind == format.integer {
       deliver(
@@ -463,6 +484,7 @@ inline fn Decoder.read_fields<E>(
         edit @delivered,
         visit,
       )
+      if is_last { return :spent }
       continue
     }
 
@@ -471,11 +493,14 @@ inline fn Decoder.read_fields<E>(
     if kind != format.bytes and @depth + 2 == @stack.size { @reject(:too_deep, offset) }
     is_raw =
       kind == format.bytes or (is_skimming and kind == format.counted and node == paths.unwanted)
-    if is_raw and at + length <= chunk.size {
+
+    // An offer may start inside the last field that's read, so its contents are left to `decode`.
+    if is_raw and at + length <= chunk.size and (length == 0 or not is_last) {
       proof reading.reads_value(setup, @state_at(at), header.meaning(), offset, chunk[at..])
       piece = Piece { data: chunk[at..at + length], at: 0, total: length }
       deliver(@field(node, number, offset, @depth, :bytes(piece)), edit @delivered, visit)
       at += length
+      if is_last { return :spent }
       continue
     }
 
@@ -483,7 +508,7 @@ inline fn Decoder.read_fields<E>(
     child_end = if shape is :marked { end } else { at + length }
     proof nesting.opening_stays_nested(setup, @state_at(at), header.meaning(), offset)
     @open(
-      Frame { shape, node, number, offset, start: base + at, end: base + child_end, skip_depth: 0 },
+      Frame { shape, node, number, offset, start: base + at, end: base + child_end },
       proof_only(field),
     )
 
@@ -504,6 +529,11 @@ fn Decoder.count_field(edit self, named: NodeId) -> NodeId {
   matched = @counts.get(limit.index, frame.start)
   if matched >= limit.most { return paths.node(@table, frame.node).unlisted }
   @counts.set(limit.index, frame.start, matched + 1)
+  if matched + 1 == limit.most {
+    @stack[@depth].steps_left -= 1
+    set_skip_depth(edit @stack, @depth, @table)
+  }
+
   named
 }
 
@@ -582,18 +612,20 @@ fn Decoder.open(edit self, frame: Frame, field: ProofOnly<Open>) {
 
   claim @open_fields == old @open_fields + [field]
 
-  is_skippable = match frame.shape {
-    :raw => paths.node(@table, frame.node).path is none
-    :counted => frame.node == paths.unwanted
-    :marked => false
-  }
-
-  outer = @stack[@depth].skip_depth
   @depth += 1
   @open_fields = proof_only(@open_fields + [field])
-  @stack[@depth] = Frame {
-    ..frame,
-    skip_depth: if outer == 0 and is_skippable { @depth } else { outer },
+  @stack[@depth] = Frame { ..frame, steps_left: paths.node(@table, frame.node).step_count }
+  set_skip_depth(edit @stack, @depth, @table)
+}
+
+// A frame only becomes spent while it's the innermost, so those around it are up to date.
+fn set_skip_depth(edit stack: List<Frame>, depth: Size, table: Table) {
+  stack[depth].skip_depth = if depth == 0 or not stack[depth].is_spent(table) {
+    0
+  } else if stack[depth - 1].skip_depth == 0 and stack[depth].shape is not :marked {
+    depth
+  } else {
+    stack[depth - 1].skip_depth
   }
 }
 
@@ -601,6 +633,12 @@ inline fn Decoder.close<E>(edit self, visit: fn(Field) fails E) fails E {
   proved require @status is not :reading and @depth > 0
 
   if @stack[@depth].shape is not :raw { deliver(@innermost_field(:end), edit @delivered, visit) }
+  @pop()
+}
+
+fn Decoder.pop(edit self) {
+  proved require @depth > 0
+
   @open_fields = proof_only(@open_fields[..@depth])
   @depth -= 1
 }

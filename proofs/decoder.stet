@@ -58,7 +58,7 @@ spec fn Decoder.is_inside(self, chunk: [u8], at: Int) -> Bool {
 // Whether a step of `decode` left the decoder ready for the next one.
 spec fn Decoder.is_after(self, progress: Progress, chunk: [u8], at: Int) -> Bool {
   match progress {
-    :opened => @is_inside(chunk, at)
+    :opened | :spent => @is_inside(chunk, at)
     :closed => @is_inside(chunk, at) and @held.size == 0
     :starved => can_be_at(@stack[@depth], @held, @position + chunk.size)
   }
@@ -90,7 +90,7 @@ spec fn Decoder.outlook_after(
   require progress is :starved or 0 <= at <= chunk.size
 
   match progress {
-    :opened => @outlook(is_skimming, chunk, at)
+    :opened | :spent => @outlook(is_skimming, chunk, at)
     :starved => @state_at(chunk.size)
     :closed if @depth > 0 => reader.read(@setup(is_skimming), @state_at(at).closed(), chunk[at..])
     :closed => State { events: @delivered, ending: :done(@position + at) }

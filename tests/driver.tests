@@ -12,7 +12,7 @@ pub type Run {
   pub decoder: Decoder,
   pub fields: List<model.Field> = [],
 
-  // What the decoder offered to skip after each chunk. The span is empty if it offered nothing.
+  // What the decoder offered to skip after each call. The span is empty if it offered nothing.
   pub offers: List<model.Span> = [],
 
   // Where the caller skimmed or skipped, in order.
@@ -94,6 +94,7 @@ fn Run.feed_all(
       @lapses.push(model.Span { start: at, end: at })
       @decoder.skip(size)
       at += size
+      @offers.push(model.Span { start: at, end: at + @decoder.skippable() })
     }
   }
 }

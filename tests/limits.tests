@@ -1,7 +1,7 @@
 // Tests of paths whose steps have limits.
 
 import codec
-import ../nestpush { BadLimit, BadPath, Decoder, Table }
+import ../nestpush { BadLimit, BadPath, Decoder, Rejected, Table }
 import ./driver { Run }
 import ./model
 
@@ -70,4 +70,59 @@ test "decoders that share a table count separately, and so does a copy" {
   expect values(first) == [:integer(1), :integer(5)]
   expect values(second) == [:integer(2), :integer(3)]
   expect values(third) == [:integer(1), :integer(7)]
+}
+
+// Pushes a byte at a time, and returns the offer before each byte.
+fn offers(edit run: Run, message: Str) -> List<Int> {
+  var found = List<Int>()
+  for byte in hex(message) {
+    found.push(run.decoder.skippable())
+    _ = run.push([byte])
+  }
+
+  found
+}
+
+test "the rest of a counted container is offered once its limits are used up" {
+  message = "06 06 08 07 08 08 0c 09 06 04 0c 01 08 05 00"
+  var run = start("1.2:1"), with_more = start("1.2:1 1.3")
+  expect offers(edit run, message) == [0, 0, 0, 0, 4, 3, 2, 1, 0, 0, 0, 0, 0, 0, 0]
+  expect offers(edit with_more, message).max() == 0
+}
+
+test "an offer covers an open marked container, and waits for a wanted one's end" {
+  message = "06 08 0b 0c 07 0c 08 00 04 01 00"
+  var both = start("1.2:1.3:1"), inner = start("1.2.3:1"), outer = start("1.2:1")
+  expect offers(edit both, message) == [0, 0, 0, 0, 0, 5, 4, 3, 2, 1, 0]
+  expect offers(edit inner, message).max() == 0
+  expect offers(edit outer, message) == [0, 0, 0, 0, 0, 0, 0, 0, 2, 1, 0]
+  expect values(both) == [:integer(7)] and values(inner) == [:integer(7)]
+  expect values(outer) == [:begin, :integer(7), :integer(8), :end]
+}
+
+test "nothing is offered in a container that a shorter path wants" {
+  var run = start("1 1.2:1")
+  expect offers(edit run, "06 04 08 07 08 08 00").max() == 0
+}
+
+test "a skip to the end of a container leads to the offer that pushing would" {
+  var run = start("1.2:1.3")
+  expect run.push(hex("06 10 0a 04 05 02")) == :skip(2)
+  run.decoder.skip(2)
+  expect run.decoder.skippable() == 10
+}
+
+test "skimming doesn't excuse a marked container that's out of room before any offer" {
+  message = hex(each("06 05 06 03 0b 0c 07 00", "06 07 06 03 0b 0c 07 04 01 00"))
+  var run = start("1.1:1.2:1.3:1")
+  expect run.skim(message) fails Rejected { reason: :unclosed, offset: 7 }
+  expect values(run) == [:integer(7)]
+}
+
+test "skimming takes an offer that starts in unwanted bytes, however they're cut" {
+  // The bytes use up the last limit, and leave no room for the marked container's end.
+  var run = start("1.2:1.3:1.4")
+  for chunk in hex("06 05 0b 0d 02 68 69 00").chunks(each(1..=8)) { _ = run.skim(chunk) }
+  run.decoder.finish()
+  expect run.decoder.position == 8
 }

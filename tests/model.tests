@@ -19,29 +19,34 @@ pub data Span { start: Int, end: Int }
 pub data Reading {
   outcome: Outcome,
   wanted: List<Span>,     // Every wanted field, with its header.
-  skippable: List<Span>,  // The contents of every unwanted bytes field and counted container.
+  skippable: List<Span>,  // The rest of a bytes field or counted container with no more to give.
 }
 
 // A lapse is where the caller stopped checking: the chunk of a `skim`, or the empty span where it
-// called `skip`. An unwanted counted container is only checked up to the first lapse that it meets.
+// called `skip`. What may be skipped is only checked up to the first lapse that it meets.
 pub data Options { max_depth: Int = 64, lapses: List<Span> = [] }
 
 // The message, or a container that's being read.
 data Container {
+  end: Int? = none,      // Only a counted one has this.
   matching: List<Int>,   // The paths that it's on the way to, at or inside.
   seen: List<Int> = [],  // The numbers of its fields so far.
 }
+
+// A lapse has met an offer to skip the rest of the open container at this depth.
+data Dropped { depth: Int }
 
 type Reader {
   input: [u8],
   paths: [List<Step>],
   options: Options,
   open: List<Container>,
+  offered: Int? = none,  // The depth of the outermost one that may be skipped.
   at: Int = 0,
   counted_ends: List<Int> = [1 << 62],  // It starts with the format's limit on a message.
   fields: List<Field> = [],
   wanted: List<Span> = [],
-  skippable: List<Span> = [],
+  skippable: Set<Span> = Set(),
 }
 
 pub fn read(input: [u8], paths: [List<Step>], options: Options = Options {}) -> Reading {
@@ -50,11 +55,12 @@ pub fn read(input: [u8], paths: [List<Step>], options: Options = Options {}) -> 
     reader.read_fields([], none, false)
     Ending.done(reader.at)
   } catch e {
-    :rejected(e)
+    Rejected(rejected) = e else panic("the message itself was dropped")
+    :rejected(rejected)
   }
 
   outcome = Outcome { fields: reader.fields, ending }
-  Reading { outcome, wanted: reader.wanted, skippable: reader.skippable }
+  Reading { outcome, wanted: reader.wanted, skippable: reader.skippable.keys() }
 }
 
 fn reject(reason: Reason, offset: Int) -> never { fail Rejected { reason, offset } }
@@ -63,6 +69,7 @@ fn Reader.fits(self, size: u64) -> Bool { @counted_ends.all(end => size <= u64(e
 
 fn Reader.byte(edit self, header: Int) -> u8 {
   if not @fits(1) { reject(:overrun, header) }
+  @drop_at_lapse(@at + 1)
   byte = @input.get(@at) else reject(:truncated, @input.size)
   @at += 1
   byte
@@ -89,13 +96,39 @@ fn Reader.pass(edit self, end: Int) {
   @at = end
 }
 
-fn Reader.read_fields(edit self, outer: [Int], parent: Int?, is_counted: Bool) fails Rejected {
+// Whether a path wants an open container or one that's open in it, or could match another field
+// there.
+fn Reader.could_give_more(self, depth: Int) -> Bool {
+  range(@open.size)[depth..].any(inner => @open[inner].matching.any(path => {
+    @paths[path].size <= inner or @would_match(path, inner, @paths[path][inner].number)
+  }))
+}
+
+fn Reader.find_offer(edit self) {
+  @offered = range(@open.size)
+    .find_where(depth => @open[depth].end is not none and not @could_give_more(depth))
+  if @offered is some(depth) and @open[depth].end is some(end) {
+    @skippable.add(Span { start: @at, end })
+  }
+}
+
+// Stops checking the container that's offered, if there's a lapse between here and `end`.
+fn Reader.drop_at_lapse(self, end: Int) {
+  depth = @offered else return
+  if @at < end and @options.lapses.any(span => span.end >= @at and span.start < end) {
+    fail Dropped { depth }
+  }
+}
+
+fn Reader.read_fields(edit self, outer: [Int], parent: Int?, is_counted: Bool)
+    fails Rejected | Dropped {
   loop {
     if not @fits(1) {
       if is_counted { return }
       reject(:unclosed, @at)
     }
 
+    @find_offer()
     offset = @at
     tag = @varint(offset)
     if tag == 0 and is_counted { reject(:stray_end, offset) }
@@ -105,7 +138,8 @@ fn Reader.read_fields(edit self, outer: [Int], parent: Int?, is_counted: Bool) f
   }
 }
 
-fn Reader.read_field(edit self, place: [Int], kind: Int, offset: Int, parent: Int?) fails Rejected {
+fn Reader.read_field(edit self, place: [Int], kind: Int, offset: Int, parent: Int?)
+    fails Rejected | Dropped {
   depth = place.size - 1
   matching = @open[depth].matching.filter(i => @would_match(i, depth, place[depth]))
   @open[depth].seen.push(place[depth])
@@ -119,29 +153,30 @@ fn Reader.read_field(edit self, place: [Int], kind: Int, offset: Int, parent: In
     @report(field, :integer(value))
   } else if kind == 1 {
     end = @contents_end(offset)
-    if path is none { @skippable.push(Span { start: @at, end }) }
+    if path is none {
+      @skippable.add(Span { start: @at, end })
+      @find_offer()
+      @drop_at_lapse(end)
+    }
+
     data = copy @input[@at..min(end, @input.size)]
     if end == @at or not data.is_empty() { @report(field, :bytes(data, end - @at)) }
     @pass(end)
   } else {
     end = if kind == 2 { some(@contents_end(offset)) } else { none }
     if place.size > @options.max_depth { reject(:too_deep, offset) }
-    @open.push(Container { matching })
-    if end is some(stop) and matching.is_empty() {
-      @skippable.push(Span { start: @at, end: stop })
-      lapse = @options.lapses.first_where(span => span.end >= @at and span.start < stop)
-      if lapse is some(span) {
-        @check_start(place, offset, max(span.start, @at), stop)
-        _ = @open.pop()
-        return @pass(stop)
-      }
+    @report(field, :begin)
+    @open.push(Container { end, matching })
+    if end is some(stop) { @counted_ends.push(stop) }
+    counted = @counted_ends.size
+    @read_fields(place, offset, end is not none) catch Dropped(dropped) {
+      if dropped.depth < place.size { fail dropped }
+      @counted_ends.truncate(counted)
+      @pass(@counted_ends[counted - 1])
     }
 
-    @report(field, :begin)
-    if end is some(stop) { @counted_ends.push(stop) }
-    @read_fields(place, offset, end is not none)
     if end is not none { _ = @counted_ends.pop() }
-    _ = @open.pop()
+    @open.truncate(place.size)
     @report(field, :end)
   }
 
@@ -154,20 +189,6 @@ fn Reader.would_match(self, path: Int, depth: Int, number: Int) -> Bool {
   step = @paths[path].get(depth) else return true
   earlier = @open[depth].seen.count(other => other == number)
   step.number == number and not (step.limit is some(limit) and earlier >= limit)
-}
-
-// Looks for damage in a counted container's contents, as if the input ended at `cut`.
-fn Reader.check_start(self, place: [Int], offset: Int, cut: Int, end: Int) fails Rejected {
-  var part = Reader {
-    input: @input.first_items(cut),
-    paths: @paths,
-    options: Options { max_depth: @options.max_depth },
-    open: @open,
-    at: @at,
-    counted_ends: @counted_ends + [end],
-  }
-
-  part.read_fields(place, offset, true) catch Rejected { reason: :truncated, .. } {}
 }
 
 fn Reader.report(edit self, field: Field?, take value: Value) {
