@@ -282,6 +282,17 @@ pub fn Decoder.skip(edit self, size: Offset) {
   while @stack[@depth].shape is not :marked and @position == @stack[@depth].end { @pop() }
 }
 
+// Returns whether nothing more could come out of the message, judging by the paths and the counts.
+// The caller may stop there, which leaves the rest unchecked. It's false once `push` or `skim`
+// has failed.
+pub fn Decoder.is_satisfied(self) -> Bool {
+  match @status {
+    :reading => @stack[..=@depth].all(frame => frame.is_spent(@table))
+    :done => true
+    :rejected(_) => false
+  }
+}
+
 // Call this when the input has ended. It fails unless the whole message has been decoded.
 pub fn Decoder.finish(self) fails Rejected {
   claim succeeds == @state().is_done()

@@ -15,6 +15,9 @@ pub type Run {
   // What the decoder offered to skip after each call. The span is empty if it offered nothing.
   pub offers: List<model.Span> = [],
 
+  // The offset after each call that didn't fail, and whether the decoder was then satisfied.
+  pub satisfied: List<(Int, Bool)> = [],
+
   // Where the caller skimmed or skipped, in order.
   pub lapses: List<model.Span> = [],
 }
@@ -81,6 +84,7 @@ fn Run.feed_all(
     skims = habit is :skims | :skims_and_skips or (habit is :erratic and rng.below(4) == 0)
     if skims { @lapses.push(model.Span { start: at, end: at + chunk.size }) }
     request = if skims { @skim(chunk) } else { @push(chunk) }
+    @satisfied.push((@decoder.position, @decoder.is_satisfied()))
     if request is :done(used) {
       @decoder.finish()
       return :done(at + used)
@@ -94,6 +98,7 @@ fn Run.feed_all(
       @lapses.push(model.Span { start: at, end: at })
       @decoder.skip(size)
       at += size
+      @satisfied.push((at, @decoder.is_satisfied()))
       @offers.push(model.Span { start: at, end: at + @decoder.skippable() })
     }
   }

@@ -1,9 +1,11 @@
 // Tests of paths whose steps have limits.
 
 import codec
+import random
 import ../nestpush { BadLimit, BadPath, Decoder, Rejected, Table }
-import ./driver { Run }
+import ./driver { Habit, Run }
 import ./model
+import ./samples
 
 fn compile(paths: Str) -> Table { driver.compile(driver.parse(paths)) }
 
@@ -125,4 +127,77 @@ test "skimming takes an offer that starts in unwanted bytes, however they're cut
   for chunk in hex("06 05 0b 0d 02 68 69 00").chunks(each(1..=8)) { _ = run.skim(chunk) }
   run.decoder.finish()
   expect run.decoder.position == 8
+}
+
+test "it's satisfied as soon as the model is, and nothing is wanted after that" (seed: Int) {
+  var rng = random.new(seed)
+  for _ in 0..20 {
+    message = samples.message(edit rng)
+    paths = samples.paths(edit rng)
+    reading = model.read(message, paths)
+    from = reading.satisfied_at else panic("a valid message satisfies by its end")
+    expect reading.wanted.all(field => field.end <= from)
+    for habit in Habit.all {
+      var run = Run.limited(paths)
+      _ = run.feed(message, habit, 8, edit rng)
+      for (at, is_satisfied) in run.satisfied { expect is_satisfied == (at >= from) }
+    }
+  }
+}
+
+test "a first step with no limit is only satisfied by the message's end" {
+  var run = start("1.2:1")
+  for byte in hex("06 06 08 07 08 08 0c 09 06 04 0c 01 08 05 00") {
+    expect not run.decoder.is_satisfied()
+    _ = run.push([byte])
+  }
+
+  expect run.decoder.is_satisfied()
+}
+
+test "it's satisfied by a value's last piece, and can't finish there but can go on" {
+  message = hex("05 01 61 05 02 62 63 05 03 64 65 66 00")
+  var run = start("1:2")
+  expect run.push(message[..6]) == :more and not run.decoder.is_satisfied()
+  expect run.push(message[6..7]) == :more and run.decoder.is_satisfied()
+  expect run.decoder.finish() fails Rejected { reason: :truncated, offset: 7 }
+  expect run.push(message[7..9]) == :skip(3) and run.decoder.is_satisfied()
+  expect run.push(message[9..]) == :done(4) and run.decoder.position == 13
+  expect values(run) == [:bytes(['a'], 1), :bytes(['b', 'c'], 2)]
+}
+
+test "it can be satisfied with nothing having come out" {
+  expect start("").decoder.is_satisfied()
+
+  var run = start("1:1.2")
+  expect run.push(hex("04 09")) == :more and run.decoder.is_satisfied()
+  expect run.push(hex("06 02")) == :skip(2)
+  expect run.push(hex("08 07 00")) == :done(3) and run.fields.is_empty()
+}
+
+test "a skip to the end of the last container that could match satisfies it" {
+  var run = start("1:1.2")
+  expect run.push(hex("06 04 0d 02")) == :skip(2)
+  run.decoder.skip(1)
+  expect not run.decoder.is_satisfied()
+  run.decoder.skip(1)
+  expect run.decoder.is_satisfied()
+}
+
+test "pushing still finds damage after it's satisfied, and skimming passes over it" {
+  message = hex("06 04 08 07 05 09 00")
+  var pushed = start("1:1.2:1"), skimmed = start("1:1.2:1")
+  expect pushed.push(message[..4]) == :skip(2) and pushed.decoder.is_satisfied()
+  expect pushed.push(message[4..]) fails Rejected { reason: :overrun, offset: 4 }
+  expect not pushed.decoder.is_satisfied()
+  expect skimmed.skim(message) == :done(7)
+  expect values(pushed) == [:integer(7)] and values(skimmed) == [:integer(7)]
+}
+
+data Full {}
+
+test "it isn't satisfied after the caller's own failure" {
+  var decoder = Decoder.new(compile("1:1"))
+  expect decoder.push(hex("04 07"), _ => fail Full {}) fails Full {}
+  expect not decoder.is_satisfied()
 }

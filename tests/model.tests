@@ -20,6 +20,7 @@ pub data Reading {
   outcome: Outcome,
   wanted: List<Span>,     // Every wanted field, with its header.
   skippable: List<Span>,  // The rest of a bytes field or counted container with no more to give.
+  satisfied_at: Int?,     // The first offset from which nothing more could come out.
 }
 
 // A lapse is where the caller stopped checking: the chunk of a `skim`, or the empty span where it
@@ -42,6 +43,7 @@ type Reader {
   options: Options,
   open: List<Container>,
   offered: Int? = none,  // The depth of the outermost one that may be skipped.
+  satisfied_at: Int? = none,
   at: Int = 0,
   counted_ends: List<Int> = [1 << 62],  // It starts with the format's limit on a message.
   fields: List<Field> = [],
@@ -53,6 +55,7 @@ pub fn read(input: [u8], paths: [List<Step>], options: Options = Options {}) -> 
   var reader = Reader { input, paths, options, open: [Container { matching: range(paths.size) }] }
   ending = {
     reader.read_fields([], none, false)
+    reader.satisfied_at = reader.satisfied_at else reader.at
     Ending.done(reader.at)
   } catch e {
     Rejected(rejected) = e else panic("the message itself was dropped")
@@ -60,7 +63,12 @@ pub fn read(input: [u8], paths: [List<Step>], options: Options = Options {}) -> 
   }
 
   outcome = Outcome { fields: reader.fields, ending }
-  Reading { outcome, wanted: reader.wanted, skippable: reader.skippable.keys() }
+  Reading {
+    outcome,
+    wanted: reader.wanted,
+    skippable: reader.skippable.keys(),
+    satisfied_at: reader.satisfied_at,
+  }
 }
 
 fn reject(reason: Reason, offset: Int) -> never { fail Rejected { reason, offset } }
@@ -104,7 +112,9 @@ fn Reader.could_give_more(self, depth: Int) -> Bool {
   }))
 }
 
-fn Reader.find_offer(edit self) {
+// Notes what there's no more need to read, from here on.
+fn Reader.take_stock(edit self) {
+  if @satisfied_at is none and not @could_give_more(0) { @satisfied_at = @at }
   @offered = range(@open.size)
     .find_where(depth => @open[depth].end is not none and not @could_give_more(depth))
   if @offered is some(depth) and @open[depth].end is some(end) {
@@ -128,7 +138,7 @@ fn Reader.read_fields(edit self, outer: [Int], parent: Int?, is_counted: Bool)
       reject(:unclosed, @at)
     }
 
-    @find_offer()
+    @take_stock()
     offset = @at
     tag = @varint(offset)
     if tag == 0 and is_counted { reject(:stray_end, offset) }
@@ -155,7 +165,7 @@ fn Reader.read_field(edit self, place: [Int], kind: Int, offset: Int, parent: In
     end = @contents_end(offset)
     if path is none {
       @skippable.add(Span { start: @at, end })
-      @find_offer()
+      @take_stock()
       @drop_at_lapse(end)
     }
 
