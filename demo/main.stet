@@ -2,7 +2,7 @@
 
 import cli
 import io
-import nestpush { Decoder, Field, Table }
+import nestpush { Decoder, Field, Step, Table }
 import system
 import nestpush/writer
 
@@ -10,7 +10,8 @@ import nestpush/writer
 type Command =
   // write a recording, whose video is a hole in the file
   | sample(file: cli.File, video_bytes: VideoSize)
-  | pick(file: cli.FileOrDash, paths: List<Text>)  // print the fields at paths such as 3.1
+  // print the fields at paths such as 3.1 or 2:10.1
+  | pick(file: cli.FileOrDash, paths: List<Text>)
 
 type VideoSize = Int where 0 <= it <= 1 << 50
 
@@ -33,11 +34,15 @@ fn main() -> u8 {
 }
 
 fn pick(file: Path?, paths: [Text]) {
-  var decoder = Decoder.new(Table.compile(paths.map(parse_path)))
+  steps = paths.map(parse_path)
+  may_stop_early = steps.any(path => path.any(step => step.limit is not none))
+  var decoder = Decoder.new(Table.compile_limited(steps))
   var input = io.reader_or_stdin(file), skipped = 0
   while input.next() is some(chunk) {
     match decoder.skim(chunk, field => Console.print("{paths[field.path]}: {describe(field)}")) {
       :more => {}
+      // A seek in a pipe would read on.
+      :skip(_) if may_stop_early and decoder.is_satisfied() => {}
       :skip(size) => {
         // If the input is too short for the skip, this stops at its end, which `finish` reports.
         _ = input.seek(min(decoder.position + size, system.no_limit))
@@ -47,14 +52,27 @@ fn pick(file: Path?, paths: [Text]) {
       }
       :done(_) => break
     }
+
+    if may_stop_early and decoder.is_satisfied() {
+      Console.print("stopped early: the rest is unchecked")
+      return
+    }
   }
 
   decoder.finish()
   Console.print("skipped {skipped.with_commas()} of {decoder.position.with_commas()} bytes")
 }
 
-fn parse_path(text: Text) -> List<Int> {
-  text.split('.').map(part => part.to_int() else fail NotAPath { text })
+fn parse_path(text: Text) -> List<Step> {
+  text.split('.').map(part => parse_step(part) else fail NotAPath { text })
+}
+
+// A limit comes after a colon.
+fn parse_step(text: Str) -> Step? {
+  (before, after) = text.cut(':')
+  number = try before.to_int()
+  limit = after else return Step { number }
+  Step { number, limit: try limit.to_int() }
 }
 
 fn describe(field: Field) -> Text {

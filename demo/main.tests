@@ -60,3 +60,47 @@ test "the demo fails on a length that no file could have" with scenarios {
     expect result.exit_code == 1 and result.stderr.contains("unfinished at byte {size}\n")
   })
 }
+
+const stopped = "stopped early: the rest is unchecked\n"
+
+test "with a limit, the demo stops after the chunk that satisfies it" with scenarios {
+  scenarios.run(main, autostart: false, () => {
+    _ = run_command("sample otters.bin 100000")
+    stdout = "1:1: field 1 has 14 of its 14 bytes: Otters at dawn\n{stopped}"
+    expect run_command("pick otters.bin 1:1") == CommandResult { stdout }
+
+    // It's the skip over the video that ends the track.
+    expect run_command("pick otters.bin 2:1.2") == CommandResult { stdout: stopped }
+  })
+}
+
+test "the demo doesn't stop early if that chunk ends the message or is damaged" with scenarios {
+  scenarios.run(main, autostart: false, () => {
+    expect run_command("pick - 1:1", [0x04, 7, 0x04, 8, 0x00])
+      == CommandResult { stdout: "1:1: field 1 is 7\nskipped 0 of 5 bytes\n" }
+    damaged = run_command("pick - 1:1", [0x04, 7, 0x01])
+    expect damaged.exit_code == 1 and damaged.stdout == "1:1: field 1 is 7\n"
+  })
+}
+
+test "with no paths, the demo still reads to the end" with scenarios {
+  scenarios.run(main, autostart: false, () => {
+    _ = run_command("sample otters.bin 100000")
+    expect run_command("pick otters.bin").stdout == "skipped 95,928 of 100,045 bytes\n"
+  })
+}
+
+test "the demo refuses a bad limit" with scenarios {
+  (paths, error) = each<(Text, Text)>(
+    ("1:", "1: isn't a path"),
+    (":1", ":1 isn't a path"),
+    ("1:2:3", "1:2:3 isn't a path"),
+    ("1:0", "path 0 has a limit below 1"),
+    ("1:1.2 1.3", "path 1 disagrees"),
+  )
+
+  scenarios.run(main, autostart: false, () => {
+    result = run_command("pick otters.bin {paths}")
+    expect result.exit_code == 1 and result.stderr.contains(error)
+  })
+}

@@ -1,0 +1,27 @@
+#!/bin/sh
+# Runs the built demo with limits, on input that it shouldn't read all of.
+set -eu
+
+folder=$(mktemp -d)
+trap 'rm -rf "$folder"' EXIT
+stet build demo/main.stet -o "$folder/demo"
+cd "$folder"
+
+# This pipe repeats 04 07 without end.
+yes "$(printf '\004')" | tr '\n' '\007' | timeout 60 ./demo pick - 1:3 > picked.txt
+diff - picked.txt <<'END'
+1:3: field 1 is 7
+1:3: field 1 is 7
+1:3: field 1 is 7
+stopped early: the rest is unchecked
+END
+
+# Each of 50 batches is a counted field 2 of 1,000,002 bytes: an id, and then integers.
+{ printf '\012\317\102\102\004\001'; yes "$(printf '\010')" | head -c 1000000; } > batch.bin
+{ for _ in $(seq 50); do cat batch.bin; done; printf '\000'; } > batches.bin
+./demo pick batches.bin 2.1:1 > picked.txt
+test "$(grep -c '^2.1:1: field 1 is 1$' picked.txt)" = 50
+
+# It reads at most one chunk of 64 KB for each.
+skipped=$(tr -d , < picked.txt | sed -n 's/^skipped \([0-9]*\) of 50000301 bytes$/\1/p')
+test "$skipped" -ge $((50 * (1000002 - 65536)))
