@@ -91,17 +91,12 @@ data Frame {
   // child that fits the innermost frame fits them all.
   end: Offset,
 
-  // How many of its node's steps could still match a field. One with no limit always could.
-  steps_left: Size = 0,
+  // Whether nothing more could come out of it, leaving aside any field that's open inside it.
+  is_spent: Bool,
 
   // The depth of the outermost frame that may be skipped while this is the innermost, or 0 for
   // none.
   skip_depth: Size = 0,
-}
-
-// Whether nothing more could come out of a frame, leaving aside any field that's open inside it.
-fn Frame.is_spent(self, table: Table) -> Bool {
-  (@shape is :raw or @steps_left == 0) and paths.node(table, @node).path is none
 }
 
 type Status = reading | done | rejected(Rejected)
@@ -201,11 +196,12 @@ pub fn Decoder.new(table: Table, max_depth: u32 = default_max_depth) -> Decoder 
     offset: 0,
     start: 0,
     end: max_message_size,
-    steps_left: paths.node(table, paths.root).step_count,
+    is_spent: paths.node(table, paths.root).step_count == 0,
   }
 
-  counts = Counts.new(paths.limits_in(table))
-  Decoder { table, stack: List.filled(Int(max_depth) + 2, message), counts }
+  stack = List.filled(Int(max_depth) + 2, message)
+  counts = Counts(paths.limits_in(table), stack.size)
+  Decoder { table, stack, counts }
 }
 
 // Decodes the next chunk, which may have any size, and calls `visit` with each wanted field in it.
@@ -224,7 +220,11 @@ pub fn Decoder.push<E>(edit self, chunk: [u8], visit: fn(Field) fails E) -> Requ
   claim if succeeds and result is :skip(size) { size == @skippable() }
   claim if succeeds and result is :done(used) { used <= chunk.size }
 
-  @decode(chunk, false, visit)
+  if @has_limits() {
+    @decode_with_limits(chunk, false, visit)
+  } else {
+    @decode(chunk, false, false, visit)
+  }
 }
 
 // Like `push`, but it honors skip requests itself as far as the chunk goes. That's faster, and
@@ -243,7 +243,11 @@ pub fn Decoder.skim<E>(edit self, chunk: [u8], visit: fn(Field) fails E) -> Requ
   claim if succeeds and result is :skip(size) { size == @skippable() }
   claim if succeeds and result is :done(used) { used <= chunk.size }
 
-  @decode(chunk, true, visit)
+  if @has_limits() {
+    @decode_with_limits(chunk, true, visit)
+  } else {
+    @decode(chunk, true, false, visit)
+  }
 }
 
 // Returns how many of the next bytes may be left out. They reach to the end of the outermost
@@ -287,7 +291,7 @@ pub fn Decoder.skip(edit self, size: Offset) {
 // has failed.
 pub fn Decoder.is_satisfied(self) -> Bool {
   match @status {
-    :reading => @stack[..=@depth].all(frame => frame.is_spent(@table))
+    :reading => @stack[..=@depth].all(frame => frame.is_spent)
     :done => true
     :rejected(_) => false
   }
@@ -311,11 +315,24 @@ pub fn Decoder.finish(self) fails Rejected {
   }
 }
 
+fn Decoder.has_limits(self) -> Bool { paths.limits_in(@table) > 0 }
+
+// This is a second copy of the loop, so that counting costs nothing if the table has no limits.
+fn Decoder.decode_with_limits<E>(
+  edit self,
+  chunk: [u8],
+  is_skimming: Bool,
+  visit: fn(Field) fails E,
+) -> Request fails Rejected | E {
+  @decode(chunk, is_skimming, true, visit)
+}
+
 // While a chunk is being decoded, `position` stays at its start, and `at` is the place in it.
 inline fn Decoder.decode<E>(
   edit self,
   chunk: [u8],
   is_skimming: Bool,
+  has_limits: Bool,
   visit: fn(Field) fails E,
 ) -> Request fails Rejected | E {
   spec expected = reader.read((old self).setup(is_skimming), (old self).state(), chunk)
@@ -347,7 +364,7 @@ inline fn Decoder.decode<E>(
     progress = if @stack[@depth].shape is :raw {
       @read_raw(chunk, edit at, visit)
     } else {
-      @read_fields(chunk, edit at, is_skimming, visit)
+      @read_fields(chunk, edit at, is_skimming, has_limits, visit)
     }
 
     match progress {
@@ -416,6 +433,7 @@ inline fn Decoder.read_fields<E>(
   chunk: [u8],
   edit at: Size,
   is_skimming: Bool,
+  has_limits: Bool,
   visit: fn(Field) fails E,
 ) -> Progress fails Rejected | E {
   proved require @is_inside(chunk, at) and @stack[@depth].shape is not :raw
@@ -483,11 +501,11 @@ inline fn Decoder.read_fields<E>(
     }
 
     named = container.child(number)
-    node = if @counts.size() == 0 { named } else { @count_field(named) }
+    node = if has_limits { @count_field(named) } else { named }
     proof paths.child_is_for_field(@table, @stack[@depth].node, @open_fields[@depth].place, number)
     spec field = reader.field_of(setup, @state_at(at), header.meaning(), offset)
     prove field.label == label_at(@table, @stack, node, number, offset, @depth)
-    is_last = is_skimming and @stack[@depth].skip_depth > 0
+    is_last = has_limits and is_skimming and @stack[@depth].skip_depth > 0
     kind = format.kind_of(header.tag)
     if kind == format.integer {
       deliver(
@@ -515,11 +533,24 @@ inline fn Decoder.read_fields<E>(
       continue
     }
 
-    shape: Shape = if is_raw { :raw } else if kind == format.counted { :counted } else { :marked }
+    shape: Shape = if kind == format.bytes {
+      :raw
+    } else if kind == format.counted {
+      :counted
+    } else {
+      :marked
+    }
+
     child_end = if shape is :marked { end } else { at + length }
+    is_spent = if shape is :raw {
+      paths.node(@table, node).path is none
+    } else {
+      node == paths.unwanted
+    }
+
     proof nesting.opening_stays_nested(setup, @state_at(at), header.meaning(), offset)
     @open(
-      Frame { shape, node, number, offset, start: base + at, end: base + child_end },
+      Frame { shape, node, number, offset, start: base + at, end: base + child_end, is_spent },
       proof_only(field),
     )
 
@@ -537,12 +568,13 @@ inline fn Decoder.read_fields<E>(
 fn Decoder.count_field(edit self, named: NodeId) -> NodeId {
   limit = paths.node(@table, named).limit else return named
   frame = @stack[@depth]
-  matched = @counts.get(limit.index, frame.start)
-  if matched >= limit.most { return paths.node(@table, frame.node).unlisted }
-  @counts.set(limit.index, frame.start, matched + 1)
-  if matched + 1 == limit.most {
-    @stack[@depth].steps_left -= 1
-    set_skip_depth(edit @stack, @depth, @table)
+  container = paths.node(@table, frame.node)
+  if @counts.is_used_up(limit, frame.start) { return container.unlisted }
+
+  used_up = @counts.add(limit, frame.start, @depth)
+  if used_up == container.step_count and container.path is none {
+    spent = Frame { ..frame, is_spent: true }
+    @stack[@depth] = Frame { ..spent, skip_depth: skip_depth_of(spent, @stack, @depth) }
   }
 
   named
@@ -625,19 +657,16 @@ fn Decoder.open(edit self, frame: Frame, field: ProofOnly<Open>) {
 
   @depth += 1
   @open_fields = proof_only(@open_fields + [field])
-  @stack[@depth] = Frame { ..frame, steps_left: paths.node(@table, frame.node).step_count }
-  set_skip_depth(edit @stack, @depth, @table)
+  @stack[@depth] = Frame { ..frame, skip_depth: skip_depth_of(frame, @stack, @depth) }
 }
 
 // A frame only becomes spent while it's the innermost, so those around it are up to date.
-fn set_skip_depth(edit stack: List<Frame>, depth: Size, table: Table) {
-  stack[depth].skip_depth = if depth == 0 or not stack[depth].is_spent(table) {
-    0
-  } else if stack[depth - 1].skip_depth == 0 and stack[depth].shape is not :marked {
-    depth
-  } else {
-    stack[depth - 1].skip_depth
-  }
+fn skip_depth_of(frame: Frame, stack: [Frame], depth: Size) -> Size {
+  proved require depth < stack.size
+
+  if depth == 0 or not frame.is_spent { return 0 }
+  outer = stack[depth - 1].skip_depth
+  if outer == 0 and frame.shape is not :marked { depth } else { outer }
 }
 
 inline fn Decoder.close<E>(edit self, visit: fn(Field) fails E) fails E {
