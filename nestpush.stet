@@ -11,12 +11,15 @@ must terminate
 part proofs/decoder
 
 import ./counts { Counts }
-import ./format { PartialHeader, Shape, max_header_size }
+import ./format { FieldNumber, PartialHeader, Shape, max_header_size }
 import ./paths { NodeId }
+import ./proofs/counting
+import ./proofs/limits
 import ./proofs/nesting
 import ./proofs/reading
 import ./rules/headers
 import ./rules/reader { Event, Open, Setup, State }
+import ./rules/wanted
 
 pub type Table = paths.Table
 pub type Step = paths.Step
@@ -118,7 +121,7 @@ pub type Decoder {
   counts: Counts,
 
   // The stack as the plain reader would have it, and all that has been passed to a `visit`.
-  open_fields: ProofOnly<List<Open>> = proof_only(reader.start().open),
+  open_fields: ProofOnly<List<Open>>,
   delivered: ProofOnly<List<Event>> = proof_only([]),
 } where depth < stack.size
   // No open field ends after one that encloses it, and the decoder hasn't passed the end of any.
@@ -132,6 +135,14 @@ pub type Decoder {
   claim @open_fields.size == @depth + 1 and nesting.are_nested(@table.paths, @open_fields)
   claim every index in 0..=@depth { is_right_frame(@table, @stack, @open_fields, index) }
   claim @status is not :reading or can_be_at(@stack[@depth], @held, @position)
+
+  // Each open container has the counts that the plain reader does, and a later one has none yet.
+  claim @counts.has_room(paths.limits_in(@table), @stack.size)
+  claim every index in 0..=@depth {
+    counting.are_right(@table, @counts, container_of(@stack[index], @open_fields[index]))
+  }
+
+  claim @status is not :reading or @counts.latest <= @position
   claim every method {
     identical(@table, old @table) and @stack.size == old @stack.size
   }
@@ -186,7 +197,7 @@ spec fn events_for(label: reader.Label?, value: Value) -> [Event] {
 // This allocates the stack, which has room for max_depth containers inside one another, and a
 // count for each of the table's limits.
 pub fn Decoder.new(table: Table, max_depth: u32 = default_max_depth) -> Decoder {
-  claim result.state() == reader.start()
+  claim result.state() == reader.start(table.paths)
   claim result.setup(false) == Setup { paths: table.paths, max_depth }
 
   message = Frame {
@@ -201,7 +212,16 @@ pub fn Decoder.new(table: Table, max_depth: u32 = default_max_depth) -> Decoder 
 
   stack = List.filled(Int(max_depth) + 2, message)
   counts = Counts(paths.limits_in(table), stack.size)
-  Decoder { table, stack, counts }
+  spec open = reader.start(table.paths).open
+  proof {
+    prove paths.is_node_for(table, paths.root, [])
+    paths.node_has_limits(table, paths.root, [])
+    limits.none_start_used_up(table.paths, [], paths.node(table, paths.root).steps)
+    limits.spent_when_all_are_used_up(table.paths, [], [], paths.node(table, paths.root).steps)
+    counting.start_right(table, counts, container_of(message, open[0]))
+  }
+
+  Decoder { table, stack, counts, open_fields: proof_only(open) }
 }
 
 // Decodes the next chunk, which may have any size, and calls `visit` with each wanted field in it.
@@ -231,7 +251,7 @@ pub fn Decoder.push<E>(edit self, chunk: [u8], visit: fn(Field) fails E) -> Requ
 // gives the same fields for a valid message, but misses damage in what it passes over.
 pub fn Decoder.skim<E>(edit self, chunk: [u8], visit: fn(Field) fails E) -> Request
     fails Rejected | E {
-  spec expected = reader.read((old self).setup(true), (old self).state().skipped(0), chunk)
+  spec expected = reader.read((old self).setup(true), (old self).state(), chunk)
 
   claim if succeeds {
     @state() == expected and @asks_for(result, old @position, chunk)
@@ -255,17 +275,33 @@ pub fn Decoder.skim<E>(edit self, chunk: [u8], visit: fn(Field) fails E) -> Requ
 pub fn Decoder.skippable(self) -> Offset {
   claim result == @state().offer()
 
+  proof offer_is_right(self)
   if @status is not :reading or not @has_offer(0) { return 0 }
   @stack[@stack[@depth].skip_depth].end - @position
 }
 
 // A frame that has reached its end has to be closed first, or rejected if it's a marked one.
 fn Decoder.has_offer(self, at: Size) -> Bool {
+  claim result == (@state_at(at).offer() > 0)
+
+  proof offer_is_right(self)
   @stack[@depth].skip_depth > 0 and @position + at < @stack[@depth].end
 }
 
 // Stops reading what the offer covers as fields, so that it's dropped as unwanted bytes are.
 fn Decoder.give_up(edit self) {
+  proved require @stack[@depth].skip_depth > 0
+  claim @state_at(0) == (old self).state_at(0).given_up(reader.skip_depth(old @open_fields))
+  claim @stack[@depth].start <= (old @stack)[old @depth].start
+  claim @stack[@depth].end >= (old @stack)[old @depth].end
+  claim @depth <= old @depth
+
+  proof {
+    offer_is_right(self)
+    starts_no_later(self, @stack[@depth].skip_depth)
+  }
+
+  @open_fields = proof_only(@state_at(0).given_up(@stack[@depth].skip_depth).open)
   @depth = @stack[@depth].skip_depth
   @stack[@depth].shape = :raw
   @held = PartialHeader()
@@ -278,18 +314,29 @@ pub fn Decoder.skip(edit self, size: Offset) {
   claim @state() == (old self).state().skipped(size) and @position == old @position + size
 
   if @skippable() == 0 { return }
+  proof offer_is_right(self)
+  prove every field in @open_fields { field.label is none }
   @give_up()
   @position += size
 
   // Closing what has ended may let more be skipped. Nothing around an offer is wanted, so no `end`
   // has to come out.
-  while @stack[@depth].shape is not :marked and @position == @stack[@depth].end { @pop() }
+  while @stack[@depth].shape is not :marked and @position == @stack[@depth].end {
+    invariant @status is :reading and @held.size == 0 and @position == old @position + size
+    invariant every field in @open_fields { field.label is none }
+    invariant @state().caught_up() == (old self).state().skipped(size)
+    decreases @depth
+
+    @pop()
+  }
 }
 
 // Returns whether nothing more could come out of the message, judging by the paths and the counts.
 // The caller may stop there, which leaves the rest unchecked. It's false once `push` or `skim`
 // has failed.
 pub fn Decoder.is_satisfied(self) -> Bool {
+  claim result == @state().is_satisfied()
+
   match @status {
     :reading => @stack[..=@depth].all(frame => frame.is_spent)
     :done => true
@@ -324,6 +371,16 @@ fn Decoder.decode_with_limits<E>(
   is_skimming: Bool,
   visit: fn(Field) fails E,
 ) -> Request fails Rejected | E {
+  proved require @has_limits()
+
+  spec expected = reader.read((old self).setup(is_skimming), (old self).state(), chunk)
+
+  claim if succeeds {
+    @state() == expected and @asks_for(result, old @position, chunk)
+  }
+
+  claim if fails Rejected(rejected) { @state() == expected and is_rejection(rejected, expected) }
+
   @decode(chunk, is_skimming, true, visit)
 }
 
@@ -335,6 +392,8 @@ inline fn Decoder.decode<E>(
   has_limits: Bool,
   visit: fn(Field) fails E,
 ) -> Request fails Rejected | E {
+  proved require has_limits == @has_limits()
+
   spec expected = reader.read((old self).setup(is_skimming), (old self).state(), chunk)
 
   claim if succeeds {
@@ -360,7 +419,7 @@ inline fn Decoder.decode<E>(
     invariant @outlook(is_skimming, chunk, at) == expected
     decreases (chunk.size - at, @depth)
 
-    if is_skimming and @has_offer(at) { @give_up() }
+    if is_skimming { @take_offer(proof_only(chunk), at) }
     progress = if @stack[@depth].shape is :raw {
       @read_raw(chunk, edit at, visit)
     } else {
@@ -370,7 +429,12 @@ inline fn Decoder.decode<E>(
     match progress {
       :opened | :spent => {}
       :starved => break
-      :closed if @depth > 0 => @close(visit)
+      :closed if @depth > 0 => {
+        spec closed = @state_at(at).closed()
+        prove reader.read(@setup(is_skimming), closed, chunk[at..]) == expected
+        @close(visit)
+        prove @state_at(at) == closed
+      }
       :closed => {
         @position += at
         @status = :done
@@ -385,6 +449,18 @@ inline fn Decoder.decode<E>(
   if skippable > 0 { :skip(skippable) } else { :more }
 }
 
+inline fn Decoder.take_offer(edit self, chunk: ProofOnly<List<u8>>, at: Size) {
+  proved require @is_inside(chunk, at)
+  claim @is_inside(chunk, at) and @position == old @position and @depth <= old @depth
+  claim @outlook(true, chunk, at) == (old self).outlook(true, chunk, at)
+  claim reading.is_ready(@setup(true), @state_at(at))
+
+  spec before = @state_at(at)
+  proof reading.skimming_twice_is_once(before)
+  if @has_offer(at) { @give_up() }
+  prove @state_at(at) == before.skimmed()
+}
+
 // Why the reading of a frame stopped: a child was opened, the rest may be skimmed over, the frame
 // ended, or the chunk did.
 type Progress = opened | spent | closed | starved
@@ -397,11 +473,15 @@ inline fn Decoder.read_raw<E>(
 ) -> Progress fails E {
   proved require @is_inside(chunk, at) and @stack[@depth].shape is :raw
   claim identical(self, Decoder { ..old self, delivered: @delivered }) and at >= old at
-  claim if succeeds { result is not :opened and @is_after(result, chunk, at) }
+  claim if succeeds {
+    result is :closed | :starved and @is_after(result, chunk, at)
+  }
+
   claim if succeeds {
     every is_skimming: Bool {
-      @outlook_after(result, is_skimming, chunk, at)
-        == (old self).outlook(is_skimming, chunk, old at)
+      not reading.is_ready(@setup(is_skimming), (old self).state_at(old at))
+        or @outlook_after(result, is_skimming, chunk, at)
+          == (old self).outlook(is_skimming, chunk, old at)
     }
   }
 
@@ -437,6 +517,7 @@ inline fn Decoder.read_fields<E>(
   visit: fn(Field) fails E,
 ) -> Progress fails Rejected | E {
   proved require @is_inside(chunk, at) and @stack[@depth].shape is not :raw
+  proved require has_limits == @has_limits() and not (is_skimming and @has_offer(at))
 
   spec expected = (old self).outlook(is_skimming, chunk, old at)
 
@@ -447,7 +528,7 @@ inline fn Decoder.read_fields<E>(
 
   claim if fails Rejected(rejected) { @state() == expected and is_rejection(rejected, expected) }
   claim if succeeds {
-    if result is :opened { at > old at } else { at >= old at and @depth == old @depth }
+    if result is :opened | :spent { at > old at } else { at >= old at and @depth == old @depth }
   }
 
   base = @position
@@ -457,6 +538,11 @@ inline fn Decoder.read_fields<E>(
     invariant at <= chunk.size  // This stands alone so that an importer's build can use it.
     invariant @is_inside(chunk, at) and at >= old at
     invariant @outlook(is_skimming, chunk, at) == expected
+    invariant @depth == old @depth and @position == base and identical(@table, old @table)
+    invariant @stack.size == old @stack.size
+      and @stack[@depth].shape is not :raw
+      and @stack[@depth].end == base + end
+    invariant not is_skimming or at == end or @stack[@depth].skip_depth == 0
     decreases chunk.size - at
 
     container = paths.node(@table, @stack[@depth].node)
@@ -474,6 +560,7 @@ inline fn Decoder.read_fields<E>(
 
     if at == end { break }
 
+    proof offer_is_right(self)
     proof reading.reads_header(@setup(is_skimming), @state_at(at), chunk[at..])
     offset = @header_offset(at)
     (header, used) = if @held.size == 0 and at + max_header_size <= chunk.size {
@@ -483,6 +570,7 @@ inline fn Decoder.read_fields<E>(
       joined
     } else {
       if chunk.size >= end { @reject(:overrun, offset) }
+      prove @is_after(:starved, chunk, at) and @state_at(chunk.size) == expected
       return :starved
     }
 
@@ -497,13 +585,15 @@ inline fn Decoder.read_fields<E>(
     if number == 0 {
       if header.tag != format.end_marker { @reject(:bad_tag, offset) }
       if @stack[@depth].shape is :counted { @reject(:stray_end, offset) }
+      prove @outlook_after(:closed, is_skimming, chunk, at) == expected
       return :closed
     }
 
-    named = container.child(number)
-    node = if has_limits { @count_field(named) } else { named }
-    proof paths.child_is_for_field(@table, @stack[@depth].node, @open_fields[@depth].place, number)
-    spec field = reader.field_of(setup, @state_at(at), header.meaning(), offset)
+    spec before = @state_at(at)
+    spec field = reader.field_of(setup, before, header.meaning(), offset)
+    node = @match_field(container.child(number), has_limits, proof_only(number))
+    proof offer_is_right(self)
+    proof limits.starts_spent_if_irrelevant(setup.paths, field.place)
     prove field.label == label_at(@table, @stack, node, number, offset, @depth)
     is_last = has_limits and is_skimming and @stack[@depth].skip_depth > 0
     kind = format.kind_of(header.tag)
@@ -513,6 +603,7 @@ inline fn Decoder.read_fields<E>(
         edit @delivered,
         visit,
       )
+      prove @is_inside(chunk, at) and @outlook(is_skimming, chunk, at) == expected
       if is_last { return :spent }
       continue
     }
@@ -525,10 +616,11 @@ inline fn Decoder.read_fields<E>(
 
     // An offer may start inside the last field that's read, so its contents are left to `decode`.
     if is_raw and at + length <= chunk.size and (length == 0 or not is_last) {
-      proof reading.reads_value(setup, @state_at(at), header.meaning(), offset, chunk[at..])
+      proof reading.reads_value(setup, before, header.meaning(), offset, chunk[at..])
       piece = Piece { data: chunk[at..at + length], at: 0, total: length }
       deliver(@field(node, number, offset, @depth, :bytes(piece)), edit @delivered, visit)
       at += length
+      prove @is_inside(chunk, at) and @outlook(is_skimming, chunk, at) == expected
       if is_last { return :spent }
       continue
     }
@@ -548,36 +640,74 @@ inline fn Decoder.read_fields<E>(
       node == paths.unwanted
     }
 
-    proof nesting.opening_stays_nested(setup, @state_at(at), header.meaning(), offset)
+    proof nesting.opening_stays_nested(setup, before, header.meaning(), offset)
     @open(
       Frame { shape, node, number, offset, start: base + at, end: base + child_end, is_spent },
       proof_only(field),
     )
 
     if shape is not :raw { deliver(@innermost_field(:begin), edit @delivered, visit) }
+    prove @is_inside(chunk, at) and @state_at(at) == next
     return :opened
   }
 
-  proof unfold reader.read(@setup(is_skimming), @state_at(at), chunk[at..])
+  proof reading.stops_at_end(@setup(is_skimming), @state_at(at), chunk[at..])
   if @stack[@depth].shape is :marked { @reject(:unclosed, base + at) }
+  prove @outlook_after(:closed, is_skimming, chunk, at) == expected
   :closed
 }
 
 // Counts a field of the innermost frame against its step's limit, if there is one. `named` is the
 // node that its number leads to. Returns that, or an unlisted field's node if it's past the limit.
-fn Decoder.count_field(edit self, named: NodeId) -> NodeId {
+inline fn Decoder.match_field(
+  edit self,
+  named: NodeId,
+  has_limits: Bool,
+  number: ProofOnly<FieldNumber>,
+) -> NodeId {
+  proved require @is_at_field(named, number) and has_limits == @has_limits()
+  claim @has_counted(old self, number)
+  claim paths.is_node_for(
+    @table,
+    result,
+    (old @open_fields)[@depth].next_place(@table.paths, number),
+  )
+  claim has_limits or identical(self, old self)
+
+  proof step_is_known(self, named, number)
+  if not has_limits { return named }
   limit = paths.node(@table, named).limit else return named
+  if @counts.is_used_up(limit, @stack[@depth].start) {
+    return paths.node(@table, @stack[@depth].node).unlisted
+  }
+
+  @count_field(limit, proof_only(named), number)
+  named
+}
+
+fn Decoder.count_field(
+  edit self,
+  limit: paths.Limit,
+  named: ProofOnly<NodeId>,
+  number: ProofOnly<FieldNumber>,
+) {
+  proved require @is_at_field(named, number)
+    and counting.limit_on(@table, @stack[@depth].node, number) == limit
+  proved require @open_fields[@depth].would_count(@table.paths, number)
+  claim @has_counted(old self, number)
+
+  spec before = self
+  proof step_is_known(self, named, number)
   frame = @stack[@depth]
   container = paths.node(@table, frame.node)
-  if @counts.is_used_up(limit, frame.start) { return container.unlisted }
-
   used_up = @counts.add(limit, frame.start, @depth)
+  proof field_is_counted(before, @counts, number, limit)
+  proof nesting.counting_stays_nested(@table.paths, @open_fields, number)
+  @open_fields = proof_only(reader.counting(@table.paths, @open_fields, number))
   if used_up == container.step_count and container.path is none {
     spent = Frame { ..frame, is_spent: true }
     @stack[@depth] = Frame { ..spent, skip_depth: skip_depth_of(spent, @stack, @depth) }
   }
-
-  named
 }
 
 // Where the next header starts, which may be in an earlier chunk.
@@ -600,6 +730,7 @@ inline fn pass_unwanted(
 ) -> Size {
   proved require decoder.is_inside(chunk, from) and decoder.held.size == 0
   proved require decoder.has_innermost(container, end)
+  proved require not is_skimming or from == end or decoder.stack[decoder.depth].skip_depth == 0
   proved require not skips_counted or (is_skimming and decoder.depth + 2 < decoder.stack.size)
   claim from <= result <= max(from, min(end, chunk.size))
   claim decoder.outlook(is_skimming, chunk, result) == decoder.outlook(is_skimming, chunk, from)
@@ -640,12 +771,9 @@ fn Decoder.open(edit self, frame: Frame, field: ProofOnly<Open>) {
   proved require field.label
     == label_at(@table, @stack, frame.node, frame.number, frame.offset, @depth)
   proved require nesting.are_nested(@table.paths, @open_fields + [field])
-  proved require field.may_skip == match frame.shape {
-    :raw => field.label is none
-    :counted => frame.node == paths.unwanted
-    :marked => false
-  }
-
+  proved require field.counted.is_empty()
+    and field.place.size == @depth + 1
+    and @counts.latest < frame.start
   claim identical(self, Decoder {
     ..old self,
     stack: @stack,
@@ -655,6 +783,7 @@ fn Decoder.open(edit self, frame: Frame, field: ProofOnly<Open>) {
 
   claim @open_fields == old @open_fields + [field]
 
+  proof counting.start_right(@table, @counts, container_of(frame, field))
   @depth += 1
   @open_fields = proof_only(@open_fields + [field])
   @stack[@depth] = Frame { ..frame, skip_depth: skip_depth_of(frame, @stack, @depth) }
@@ -670,14 +799,26 @@ fn skip_depth_of(frame: Frame, stack: [Frame], depth: Size) -> Size {
 }
 
 inline fn Decoder.close<E>(edit self, visit: fn(Field) fails E) fails E {
-  proved require @status is not :reading and @depth > 0
+  proved require @status is not :reading and @depth > 0 and @held.size == 0
+  claim if succeeds { @state_at(0) == (old self).state_at(0).closed() }
+  claim if succeeds {
+    identical(self, Decoder {
+      ..old self,
+      depth: old @depth - 1,
+      open_fields: @open_fields,
+      delivered: @delivered,
+    })
+  }
 
   if @stack[@depth].shape is not :raw { deliver(@innermost_field(:end), edit @delivered, visit) }
   @pop()
 }
 
 fn Decoder.pop(edit self) {
-  proved require @depth > 0
+  proved require @depth > 0 and (@status is not :reading or @held.size == 0)
+  claim @depth == old @depth - 1
+  claim identical(self, Decoder { ..old self, depth: @depth, open_fields: @open_fields })
+  claim @open_fields == (old @open_fields)[..old @depth]
 
   @open_fields = proof_only(@open_fields[..@depth])
   @depth -= 1

@@ -6,6 +6,7 @@
 part proofs/table
 
 import ./format { FieldNumber }
+import ./proofs/limits
 import ./rules/wanted
 
 // The field numbers below this have one-byte tags, and are looked up without a search.
@@ -64,6 +65,7 @@ pub type Node {
 
   // A place that's on a path has a node of its own. This is none in the nodes that the rest share.
   place: ProofOnly<List<Int>?>,
+  pub readonly steps: ProofOnly<List<FieldNumber>> = proof_only([]),
 }
 
 // A copy shares the nodes, so many decoders can use one table.
@@ -75,6 +77,9 @@ pub type Table {
   // Stepping from the root by a field's place leads to a node that says what the paths do.
   claim stands_for(@nodes.value, @paths, root, [])
   claim every id in 0..@nodes.value.size { has_right_children(@nodes.value, @paths, id) }
+  claim wanted.are_valid(@paths)
+  claim every id in 0..@nodes.value.size { has_right_limits(@nodes.value, @paths, id) }
+  claim are_numbered(@nodes.value, @limit_count)
 
 // Whether a node gives the right answers for the fields at a place.
 spec fn stands_for(nodes: [Node], paths: [List<Step>], id: Int, place: [Int]) -> Bool {
@@ -91,6 +96,36 @@ spec fn has_right_children(nodes: [Node], paths: [List<Step>], id: Int) -> Bool 
     match nodes[id].place {
       some(place) => stands_for(nodes, paths, nodes[id].child(number), place + [number])
       none => nodes[id].child(number) == id
+    }
+  }
+}
+
+spec fn has_right_limits(nodes: [Node], paths: [List<Step>], id: Int) -> Bool {
+  opaque
+
+  require 0 <= id < nodes.size
+
+  nodes[id].step_count == nodes[id].steps.size and match nodes[id].place {
+    some(place) => is_limit(nodes[id].limit, wanted.limit_of(paths, place))
+      and limits.are_steps_from(paths, place, nodes[id].steps)
+      and stands_for(nodes, paths, nodes[id].unlisted, place + [0])
+    none => nodes[id].limit is none and nodes[id].steps.is_empty() and nodes[id].unlisted == id
+  }
+}
+
+pub spec fn is_limit(limit: Limit?, most: Int?) -> Bool {
+  if limit is some(found) { most == some(found.most) } else { most is none }
+}
+
+// Each limit has an index of its own.
+spec fn are_numbered(nodes: [Node], limit_count: Int) -> Bool {
+  opaque
+
+  every id in 0..nodes.size {
+    if nodes[id].limit is some(limit) {
+      limit.index < limit_count and every earlier in 0..id {
+        if nodes[earlier].limit is some(other) { other.index < limit.index }
+      }
     }
   }
 }
@@ -115,6 +150,37 @@ pub proof fn child_is_for_field(table: Table, id: NodeId, place: [Int], number: 
   claim is_node_for(table, table.nodes.value[id].child(number), place + [number])
 }
 
+pub proof fn node_has_limits(table: Table, id: NodeId, place: [Int]) {
+  require is_node_for(table, id, place)
+
+  spec found = table.nodes.value[id]
+
+  claim is_limit(found.limit, wanted.limit_of(table.paths, place))
+  claim if found.limit is some(limit) { limit.index < table.limit_count }
+  claim limits.are_steps_from(table.paths, place, found.steps)
+    and found.step_count == found.steps.size
+  claim is_node_for(table, found.unlisted, place + [0])
+
+  prove stands_for(table.nodes.value, table.paths, id, place)
+  prove has_right_limits(table.nodes.value, table.paths, id)
+  wanted.stays_off_paths(table.paths, place, 0)
+}
+
+pub proof fn limits_are_apart(table: Table, one: NodeId, other: NodeId) {
+  require has_node(table, one) and has_node(table, other)
+  claim if table.nodes.value[one].limit is some(first)
+      and table.nodes.value[other].limit is some(second) {
+    one == other or first.index != second.index
+  }
+}
+
+pub proof fn limit_has_one_place(table: Table, id: NodeId, place: [Int], other: [Int]) {
+  require is_node_for(table, id, place) and is_node_for(table, id, other)
+  claim table.nodes.value[id].limit is none or place == other
+
+  node_has_limits(table, id, place)
+}
+
 // Each path lists field numbers from the outside in. A path to a container asks for all it holds.
 pub fn Table.compile(paths: [List<Int>]) -> Table fails BadPath {
   claim succeeds == wanted.are_valid(wanted.without_limits(paths))
@@ -131,6 +197,7 @@ pub fn Table.compile(paths: [List<Int>]) -> Table fails BadPath {
 pub fn Table.compile_limited(paths: [List<Step>]) -> Table fails BadPath | BadLimit {
   claim succeeds == wanted.are_valid(paths)
   claim if succeeds { result.paths == paths }
+  claim if fails BadLimit(_) { wanted.have_a_limit(paths) }
 
   drafts = draft_trie(paths)
 
@@ -142,6 +209,8 @@ pub fn Table.compile_limited(paths: [List<Step>]) -> Table fails BadPath | BadLi
     invariant every done in 0..index {
       is_made_from(nodes[root + done], drafts[done], paths, first_leaf)
     }
+
+    invariant limit_count <= index and are_numbered(nodes, limit_count)
 
     // A parent always comes before its children, so it has inherited its path by now.
     path = draft.path else nodes[draft.parent].path
@@ -158,8 +227,13 @@ pub fn Table.compile_limited(paths: [List<Step>]) -> Table fails BadPath | BadLi
     }
 
     invariant every done in 0..index { is_leaf(nodes[first_leaf + done], done, first_leaf + done) }
+    invariant are_numbered(nodes, limit_count)
 
     nodes.push(leaf(index, nodes.size))
+  }
+
+  prove every id in 0..nodes.size { has_right_limits(nodes, paths, id) } by {
+    node_is_limited(nodes, drafts, paths, id)
   }
 
   Table { nodes: Frozen.of(nodes), limit_count, paths: proof_only(paths) }
@@ -190,7 +264,7 @@ fn leaf(path: Size?, id: NodeId) -> Node {
 
 fn branch(draft: Draft, path: Size?, limit: Limit?, unlisted: NodeId) -> Node {
   claim result.path == path and result.place == some(draft.place)
-  claim has_children(result, draft, unlisted)
+  claim has_children(result, draft, unlisted) and result.limit == limit
 
   var direct = [unlisted; direct_numbers], sorted = List<Edge>()
   for number, child in draft.children {
@@ -225,6 +299,7 @@ fn branch(draft: Draft, path: Size?, limit: Limit?, unlisted: NodeId) -> Node {
     direct,
     sorted,
     place: proof_only(some(draft.place)),
+    steps: proof_only(draft.children.keys()),
   }
 }
 
@@ -240,10 +315,11 @@ data Draft {
 fn draft_trie(paths: [List<Step>]) -> List<Draft> fails BadPath | BadLimit {
   claim succeeds == wanted.are_valid(paths)
   claim if succeeds { is_trie(result, paths) and has_paths(result, paths) }
+  claim if fails BadLimit(_) { wanted.have_a_limit(paths) }
 
   var drafts: List<Draft> = [Draft { parent: unwanted, place: proof_only([]) }]
   for index, path in paths {
-    invariant wanted.are_valid(paths[..index])
+    invariant every earlier in 0..index { wanted.is_valid(paths, earlier) }
     invariant is_trie(drafts, paths) and has_paths(drafts, paths[..index])
 
     if path.is_empty() { fail BadPath.empty(index) }
@@ -251,11 +327,12 @@ fn draft_trie(paths: [List<Step>]) -> List<Draft> fails BadPath | BadLimit {
     for done, step in path {
       invariant is_trie(drafts, paths) and has_paths(drafts, paths[..index])
       invariant at < drafts.size and drafts[at].place == wanted.numbers(path)[..done]
-      invariant every number in wanted.numbers(path)[..done] { 1 <= number < 1 << 62 }
+      invariant every earlier in 0..done { wanted.is_valid_step(paths, path, earlier) }
       invariant every draft in drafts {
         draft.place.size >= done or follows(draft, wanted.numbers(path))
       }
 
+      proof step_of_path(paths, index, done)
       number = FieldNumber.of(step.number) else fail BadPath.bad_number(index)
       if step.limit is some(most) and most < 1 { fail BadLimit.below_one(index) }
       at = add_child(
@@ -287,6 +364,8 @@ fn add_child(
 ) -> Size {
   proved require at < drafts.size and is_trie(drafts, paths) and has_paths(drafts, earlier)
   proved require wanted.is_on_a_path(paths, drafts[at].place + [number])
+  proved require wanted.is_on_a_path(earlier, drafts[at].place + [number])
+    or limit == wanted.limit_of(paths, drafts[at].place + [number])
   claim is_trie(drafts, paths) and has_paths(drafts, earlier)
   claim result < drafts.size and drafts[result].place == (old drafts)[at].place + [number]
   claim drafts.size == old drafts.size

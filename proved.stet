@@ -1,6 +1,6 @@
 // This file is only here for its proofs. It has no "pub module" line, so the package's users can't
 // import it.
-import ./nestpush { Decoder, Offset, Rejected, Table }
+import ./nestpush { Decoder, Offset, Rejected, Step, Table }
 import ./proofs/nesting
 import ./proofs/promises
 import ./proofs/reading
@@ -14,7 +14,7 @@ pub fn rejects_overrun(edit decoder: Decoder, chunk: [u8], at: Size, is_skimming
   require at <= chunk.size
 
   spec setup = (old decoder).setup(is_skimming)
-  spec first = if is_skimming { (old decoder).state().skipped(0) } else { (old decoder).state() }
+  spec first = (old decoder).state()
   spec state = read(setup, first, chunk[..at])
   spec offset = state.position - state.held.size
 
@@ -34,6 +34,8 @@ pub fn rejects_overrun(edit decoder: Decoder, chunk: [u8], at: Size, is_skimming
     reading.reads_in_turn(setup, first, chunk[..at], chunk[at..])
     nesting.reading_stays_nested(setup, first, chunk[..at])
     if reading.expects_header(state) {
+      reading.reads_in_turn(setup, first, chunk[..at], [])
+      prove read(setup, state, []) == state
       promises.overrun_is_rejected(setup, state, chunk[at..], state.open.size - 1)
     }
   }
@@ -60,6 +62,42 @@ pub fn offers_nothing_wanted(edit decoder: Decoder, bytes: [u8]) {
 
 // A caller's next move: to push or skim this many bytes, or to skip as many of them as it may.
 pub type Call = push(Size) | skim(Size) | skip(Offset)
+
+// Once the decoder says that it's satisfied, nothing more comes out, whatever calls follow and
+// whatever bytes each is given.
+pub fn gives_nothing_once_satisfied(edit decoder: Decoder, calls: [(Call, List<u8>)]) {
+  claim if (old decoder).is_satisfied() { decoder.state().events == (old decoder).state().events }
+
+  if not decoder.is_satisfied() { return }
+  for (call, input) in calls {
+    invariant reader.are_spent_from(decoder.state().open, 0)
+    invariant decoder.state().events == (old decoder).state().events
+
+    call_when_spent(edit decoder, call, input) catch _ {}
+  }
+}
+
+fn call_when_spent(edit decoder: Decoder, call: Call, input: [u8]) {
+  proved require reader.are_spent_from(decoder.state().open, 0)
+  claim reader.are_spent_from(decoder.state().open, 0)
+  claim decoder.state().events == (old decoder).state().events
+
+  match call {
+    :push(size) => {
+      proof promises.stays_spent(decoder.setup(false), decoder.state(), input.first_items(size))
+      _ = decoder.push(input.first_items(size), _ => {})
+    }
+    :skim(size) => {
+      proof promises.stays_spent(decoder.setup(true), decoder.state(), input.first_items(size))
+      _ = decoder.skim(input.first_items(size), _ => {})
+    }
+    :skip(most) => {
+      size = min(most, decoder.skippable())
+      proof promises.skip_stays_spent(decoder.setup(false), decoder.state(), size)
+      decoder.skip(size)
+    }
+  }
+}
 
 // Any series of calls, followed by a push of what's left, gives the same values as feeding every
 // byte of a valid message at once.
@@ -191,6 +229,13 @@ pub fn set_up(paths: [List<Int>], max_depth: u32) -> Decoder {
   Decoder.new(Table.compile(paths), max_depth)
 }
 
+pub fn set_up_with_limits(paths: [List<Step>], max_depth: u32) -> Decoder {
+  claim never panics
+  claim terminates
+
+  Decoder.new(Table.compile_limited(paths), max_depth)
+}
+
 // No call panics, hangs or allocates, whatever came before it. These claims can't go on `push`
 // itself, where they would also forbid a caller's `visit` to. With no call, it tries `finish`.
 pub fn use_any_call(edit decoder: Decoder, input: [u8], call: Call?) -> Int {
@@ -199,6 +244,7 @@ pub fn use_any_call(edit decoder: Decoder, input: [u8], call: Call?) -> Int {
   claim never allocates
 
   var last_number = 0
+  _ = decoder.is_satisfied()
   match call {
     some(:push(size)) =>
       _ = decoder.push(input.first_items(size), field => note(edit last_number, field))

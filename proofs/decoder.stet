@@ -12,8 +12,47 @@ spec fn is_right_frame(table: Table, stack: [Frame], open: [Open], index: Int) -
       or (stack[index - 1].start <= frame.start
         and open[index].label
           == label_at(table, stack, frame.node, frame.number, frame.offset, index - 1)))
-    and (frame.skip_depth == 0 or (frame.skip_depth <= index and open[frame.skip_depth].may_skip))
-    and every outer in 1..=index { not open[outer].may_skip or 0 < frame.skip_depth <= outer }
+    and open[index].place.size == index
+    and frame.skip_depth
+      == if index == 0 or not frame.is_spent {
+        0
+      } else if stack[index - 1].skip_depth == 0 and frame.shape is not :marked {
+        index
+      } else {
+        stack[index - 1].skip_depth
+      }
+}
+
+spec fn container_of(frame: Frame, field: Open) -> counting.Container {
+  counting.Container {
+    node: frame.node,
+    start: field.start,
+    place: field.place,
+    counted: field.counted,
+  }
+}
+
+proof fn skip_depth_is_right(decoder: Decoder, index: Int) {
+  require 0 <= index <= decoder.depth
+  decreases index
+  claim decoder.stack[index].skip_depth == reader.skip_depth(decoder.open_fields[..index + 1])
+
+  unfold reader.skip_depth(decoder.open_fields[..index + 1])
+  if index > 0 { skip_depth_is_right(decoder, index - 1) }
+}
+
+proof fn offer_is_right(decoder: Decoder) {
+  claim decoder.stack[decoder.depth].skip_depth == reader.skip_depth(decoder.open_fields)
+
+  skip_depth_is_right(decoder, decoder.depth)
+}
+
+proof fn starts_no_later(decoder: Decoder, outer: Int) {
+  require 0 <= outer <= decoder.depth
+  decreases decoder.depth - outer
+  claim decoder.stack[outer].start <= decoder.stack[decoder.depth].start
+
+  if outer < decoder.depth { starts_no_later(decoder, outer + 1) }
 }
 
 spec fn agrees(table: Table, frame: Frame, field: Open) -> Bool {
@@ -22,6 +61,7 @@ spec fn agrees(table: Table, frame: Frame, field: Open) -> Bool {
     and frame.offset == field.offset
     and frame.start == field.start
     and frame.end == field.end
+    and frame.is_spent == field.is_spent
 }
 
 // The label that the decoder gives a field.
@@ -52,6 +92,7 @@ spec fn Decoder.is_inside(self, chunk: [u8], at: Int) -> Bool {
   @status is not :reading
     and 0 <= at <= chunk.size
     and (at == 0 or @held.size == 0)
+    and @counts.latest <= @position + at
     and can_be_at(@stack[@depth], @held, @position + at)
 }
 
@@ -61,6 +102,7 @@ spec fn Decoder.is_after(self, progress: Progress, chunk: [u8], at: Int) -> Bool
     :opened | :spent => @is_inside(chunk, at)
     :closed => @is_inside(chunk, at) and @held.size == 0
     :starved => can_be_at(@stack[@depth], @held, @position + chunk.size)
+      and @counts.latest <= @position + chunk.size
   }
 }
 
@@ -104,12 +146,12 @@ proof fn piece_is_read(decoder: Decoder, is_skimming: Bool, chunk: [u8], at: Int
   spec room = decoder.stack[decoder.depth].end - decoder.position - at
   spec after = reading.after_raw(decoder.state_at(at), chunk[at..at + size])
 
-  claim if size == min(room, chunk.size - at) {
+  claim if size == min(room, chunk.size - at) and reading.is_ready(setup, decoder.state_at(at)) {
     decoder.outlook(is_skimming, chunk, at)
       == if size == room { reader.read(setup, after.closed(), chunk[at + size..]) } else { after }
   }
 
-  if size == min(room, chunk.size - at) {
+  if size == min(room, chunk.size - at) and reading.is_ready(setup, decoder.state_at(at)) {
     reading.reads_raw(setup, decoder.state_at(at), chunk[at..], size)
   }
 }
@@ -125,6 +167,7 @@ proof fn small_field_is_passed(
   require decoder.is_inside(chunk, at) and decoder.held.size == 0
   require decoder.stack[decoder.depth].shape is not :raw
   require at + 2 <= next <= min(chunk.size, decoder.stack[decoder.depth].end - decoder.position)
+  require not is_skimming or decoder.stack[decoder.depth].skip_depth == 0
   require 4 <= chunk[at] < 0x80
   require paths.node(decoder.table, decoder.stack[decoder.depth].node).child(chunk[at] / 4)
     == paths.unwanted
@@ -142,6 +185,10 @@ proof fn small_field_is_passed(
   setup = decoder.setup(is_skimming)
   place = decoder.open_fields[decoder.depth].place
   paths.child_is_for_field(decoder.table, decoder.stack[decoder.depth].node, place, chunk[at] / 4)
+  offer_is_right(decoder)
+  limits.irrelevant_is_spent(setup.paths, place + [chunk[at] / 4])
+  prove wanted.limit_of(setup.paths, place + [chunk[at] / 4]) is none
+  prove reader.counting(setup.paths, decoder.open_fields, chunk[at] / 4) == decoder.open_fields
   headers.short_header(chunk[at..])
   reading.reads_header(setup, decoder.state_at(at), chunk[at..])
   if chunk[at] % 4 > 0 and headers.header(chunk[at..]) is some(header) {
@@ -151,6 +198,116 @@ proof fn small_field_is_passed(
       header,
       decoder.position + at,
       chunk[at + 2..],
+    )
+  }
+}
+
+// Whether a field with this number can begin in the innermost frame, and the table gives it this
+// node.
+spec fn Decoder.is_at_field(self, named: NodeId, number: FieldNumber) -> Bool {
+  @status is not :reading
+    and @stack[@depth].shape is not :raw
+    and named == paths.node(@table, @stack[@depth].node).child(number)
+}
+
+// Whether all that has changed is that such a field was counted, as the plain reader would count
+// it.
+spec fn Decoder.has_counted(self, before: Decoder, number: Int) -> Bool {
+  frame = before.stack[before.depth]
+  @open_fields == reader.counting(before.table.paths, before.open_fields, number)
+    and @depth == before.depth
+    and @position == before.position
+    and @status == before.status
+    and identical(@held, before.held)
+    and @delivered == before.delivered
+    and @stack[@depth].shape == frame.shape
+    and @stack[@depth].start == frame.start
+    and @stack[@depth].end == frame.end
+    and @stack[@depth].offset == frame.offset
+    and @counts.latest <= max(before.counts.latest, frame.start)
+}
+
+// The table and the counts say just what the plain reader knows about the step that a field takes.
+proof fn step_is_known(decoder: Decoder, named: NodeId, number: FieldNumber) {
+  require decoder.is_at_field(named, number)
+
+  spec table = decoder.table
+  spec frame = decoder.stack[decoder.depth]
+  spec inner = decoder.open_fields[decoder.depth]
+
+  claim paths.is_node_for(table, named, inner.place + [number])
+  claim paths.is_node_for(table, paths.node(table, frame.node).unlisted, inner.place + [0])
+  claim paths.is_limit(
+    paths.node(table, named).limit,
+    wanted.limit_of(table.paths, inner.place + [number]),
+  )
+  claim if paths.node(table, named).limit is some(limit) {
+    limit.index < paths.limits_in(table)
+      and decoder.counts.matched_in(limit.index, frame.start) == inner.counted.count_of(number)
+  }
+
+  claim decoder.counts.used_up_in(decoder.depth, frame.start)
+    <= paths.node(table, frame.node).step_count
+  claim inner.would_count(table.paths, number)
+    or reader.counting(table.paths, decoder.open_fields, number) == decoder.open_fields
+
+  paths.child_is_for_field(table, frame.node, inner.place, number)
+  paths.node_has_limits(table, frame.node, inner.place)
+  paths.node_has_limits(table, named, inner.place + [number])
+  counting.tell_of_step(table, decoder.counts, container_of(frame, inner), number)
+  unfold reader.counting(table.paths, decoder.open_fields, number)
+}
+
+// Once `Counts.add` has counted a field, the counts are right again, and tell if its frame is
+// spent.
+proof fn field_is_counted(
+  decoder: Decoder,
+  after: Counts,
+  number: FieldNumber,
+  limit: paths.Limit,
+) {
+  require counting.limit_on(decoder.table, decoder.stack[decoder.depth].node, number) == limit
+  require after.has_added(decoder.counts, limit, decoder.stack[decoder.depth].start, decoder.depth)
+
+  spec table = decoder.table
+  spec depth = decoder.depth
+  spec node = paths.node(table, decoder.stack[depth].node)
+  spec inner = container_of(decoder.stack[depth], decoder.open_fields[depth])
+  spec counted = inner.counted + [number]
+  spec is_spent = after.used_up_in(depth, inner.start) == node.step_count and node.path is none
+
+  claim reader.counting(table.paths, decoder.open_fields, number)
+    == decoder.open_fields.with_item_at(depth, Open {
+      ..decoder.open_fields[depth],
+      counted,
+      is_spent,
+    })
+
+  claim not wanted.is_spent(table.paths, inner.place, inner.counted)
+  claim counting.are_right(table, after, counting.Container { ..inner, counted })
+  claim every index in 0..depth {
+    counting.are_right(table, after, container_of(decoder.stack[index], decoder.open_fields[index]))
+  }
+
+  paths.child_is_for_field(table, inner.node, inner.place, number)
+  paths.node_has_limits(table, inner.node, inner.place)
+  paths.node_has_limits(table, node.child(number), inner.place + [number])
+  counting.tell_of_step(table, decoder.counts, inner, number)
+  counting.stay_right_inside(table, decoder.counts, after, inner, number, limit)
+  counting.tell_of_step(table, after, counting.Container { ..inner, counted }, number)
+  limits.spent_when_all_are_used_up(table.paths, inner.place, counted, node.steps)
+  limits.spent_holds_nothing(table.paths, inner.place, inner.counted, number)
+  unfold reader.counting(table.paths, decoder.open_fields, number)
+  prove every index in 0..depth {
+    counting.are_right(table, after, container_of(decoder.stack[index], decoder.open_fields[index]))
+  } by {
+    counting.stay_right_outside(
+      table,
+      decoder.counts,
+      after,
+      inner,
+      number,
+      container_of(decoder.stack[index], decoder.open_fields[index]),
     )
   }
 }

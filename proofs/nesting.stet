@@ -7,23 +7,30 @@ import ../rules/wanted
 
 pub spec fn are_nested(paths: [List<Step>], open: [Open]) -> Bool {
   (every field in open { is_sound(paths, field) }) and every inner in 0..open.size {
-    every outer in 0..inner { can_hold(paths, open[outer], open[inner]) }
+    every outer in 0..inner { can_hold(open[outer], open[inner]) }
   }
 }
 
 spec fn is_sound(paths: [List<Step>], field: Open) -> Bool {
-  (field.label is none) == (wanted.path_of(paths, field.place) is none) and match field.shape {
-    :raw => not field.may_skip or field.label is none
-    :counted => not field.may_skip or wanted.is_irrelevant(paths, field.place)
-    :marked => not field.may_skip
-  }
+  (field.label is none) == (wanted.path_of(paths, field.place) is none)
+    and field.is_spent
+      == if field.shape is :raw {
+        field.label is none
+      } else {
+        wanted.is_spent(paths, field.place, field.counted)
+      }
 }
 
-// What's inside a wanted field is wanted, and what's inside one that may be skipped is irrelevant.
-spec fn can_hold(paths: [List<Step>], outer: Open, inner: Open) -> Bool {
-  inner.end <= outer.end
-    and (outer.label is none or inner.label is not none)
-    and (not outer.may_skip or wanted.is_irrelevant(paths, inner.place))
+// What's inside a wanted field is wanted.
+spec fn can_hold(outer: Open, inner: Open) -> Bool {
+  inner.end <= outer.end and (outer.label is none or inner.label is not none)
+}
+
+pub proof fn counting_stays_nested(paths: [List<Step>], open: [Open], number: Int) {
+  require are_nested(paths, open) and not open.is_empty() and open[open.size - 1].shape is not :raw
+  claim are_nested(paths, reader.counting(paths, open, number))
+
+  unfold reader.counting(paths, open, number)
 }
 
 pub proof fn opening_stays_nested(setup: Setup, state: State, header: Header, offset: Int) {
@@ -33,13 +40,24 @@ pub proof fn opening_stays_nested(setup: Setup, state: State, header: Header, of
   spec field = reader.field_of(setup, state, header, offset)
 
   claim if field.end <= state.inner().end and header.tag % 4 > 0 {
-    are_nested(setup.paths, state.open + [field])
+    are_nested(setup.paths, reader.counting(setup.paths, state.open, header.tag / 4) + [field])
   }
+
+  counting_stays_nested(setup.paths, state.open, header.tag / 4)
+  unfold reader.counting(setup.paths, state.open, header.tag / 4)
+  prove is_sound(setup.paths, field)
+  prove state.inner().label is none or field.label is not none
 }
 
 pub proof fn byte_stays_nested(setup: Setup, state: State, byte: u8) {
   require are_nested(setup.paths, state.open) and not state.open.is_empty()
   claim are_nested(setup.paths, reader.read_byte(setup, state, byte).open)
+
+  if state.inner().shape is not :raw and headers.header(state.held + [byte]) is some(header) {
+    after = State { ..state, position: state.position + 1, held: [] }
+    counting_stays_nested(setup.paths, state.open, header.tag / 4)
+    opening_stays_nested(setup, after, header, state.position - state.held.size)
+  }
 }
 
 pub proof fn reading_stays_nested(setup: Setup, state: State, bytes: [u8]) {
@@ -50,13 +68,16 @@ pub proof fn reading_stays_nested(setup: Setup, state: State, bytes: [u8]) {
   if state.open.is_empty() { return }
   if state.position >= state.inner().end {
     reading_stays_nested(setup, state.closed(), bytes)
-  } else if not bytes.is_empty() {
-    byte_stays_nested(setup, state, bytes[0])
-    reading_stays_nested(setup, reader.read_byte(setup, state, bytes[0]), bytes[1..])
+  } else {
+    skimming_stays_nested(setup.paths, state)
+    ready = if setup.is_skimming { state.skimmed() } else { state }
+    if bytes.is_empty() { return }
+    byte_stays_nested(setup, ready, bytes[0])
+    reading_stays_nested(setup, reader.read_byte(setup, ready, bytes[0]), bytes[1..])
   }
 }
 
-pub proof fn skipping_stays_nested(paths: [List<Step>], state: State, size: Int) {
+pub proof fn skimming_stays_nested(paths: [List<Step>], state: State) {
   require are_nested(paths, state.open)
-  claim are_nested(paths, state.skipped(size).open)
+  claim are_nested(paths, state.skimmed().open)
 }

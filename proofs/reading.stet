@@ -3,6 +3,23 @@
 import ../rules/headers { Header }
 import ../rules/reader { Setup, State, read }
 
+// Whether the reader would go on to the next byte without first taking an offer.
+pub spec fn is_ready(setup: Setup, state: State) -> Bool {
+  not setup.is_skimming or state.skimmed() == state
+}
+
+pub proof fn skimming_twice_is_once(state: State) {
+  claim state.skimmed().skimmed() == state.skimmed()
+
+  if state.offer() > 0 {
+    depth = reader.skip_depth(state.open)
+    again = reader.skip_depth(state.skimmed().open)
+    prove reader.may_skip(state.skimmed().open, depth)
+    prove reader.may_skip(state.open, again)
+    prove again == depth
+  }
+}
+
 // It doesn't matter where a message is cut into chunks.
 pub proof fn reads_in_turn(setup: Setup, state: State, first: [u8], second: [u8]) {
   decreases (first.size, state.open.size)
@@ -11,8 +28,11 @@ pub proof fn reads_in_turn(setup: Setup, state: State, first: [u8], second: [u8]
   if not state.open.is_empty() {
     if state.position >= state.inner().end {
       reads_in_turn(setup, state.closed(), first, second)
-    } else if not first.is_empty() {
-      reads_in_turn(setup, reader.read_byte(setup, state, first[0]), first[1..], second)
+    } else if first.is_empty() {
+      skimming_twice_is_once(state)
+    } else {
+      ready = if setup.is_skimming { state.skimmed() } else { state }
+      reads_in_turn(setup, reader.read_byte(setup, ready, first[0]), first[1..], second)
     }
   }
 }
@@ -28,7 +48,7 @@ pub spec fn after_raw(state: State, bytes: [u8]) -> State {
 }
 
 pub proof fn reads_raw(setup: Setup, state: State, bytes: [u8], size: Int) {
-  require not state.open.is_empty() and state.inner().shape is :raw
+  require not state.open.is_empty() and state.inner().shape is :raw and is_ready(setup, state)
   require 0 <= size <= bytes.size and state.position + size <= state.inner().end
   decreases size
   claim read(setup, state, bytes) == read(setup, after_raw(state, bytes[..size]), bytes[size..])
@@ -48,7 +68,7 @@ pub spec fn expects_header(state: State) -> Bool {
 }
 
 pub proof fn reads_header(setup: Setup, state: State, bytes: [u8]) {
-  require expects_header(state)
+  require expects_header(state) and (not setup.is_skimming or reader.skip_depth(state.open) == 0)
   decreases bytes.size
 
   spec offset = state.position - state.held.size
@@ -80,25 +100,61 @@ pub proof fn reads_header(setup: Setup, state: State, bytes: [u8]) {
 // Raw contents that are all there come out, and leave nothing open. `state` is just after a header.
 pub proof fn reads_value(setup: Setup, state: State, header: Header, offset: Int, bytes: [u8]) {
   require not state.open.is_empty() and state.held.is_empty() and header.tag >= 4
+  require 0 <= header.argument <= min(bytes.size, state.inner().end - state.position)
 
   spec field = reader.field_of(setup, state, header, offset)
+  spec open = reader.counting(setup.paths, state.open, header.tag / 4)
   spec size = header.argument
   spec added = reader.value_events(field.label, bytes[..size], 0, size)
-
-  claim if field.shape is :raw
-      and 0 <= size <= min(bytes.size, state.inner().end - state.position)
-      and (header.tag % 4 == 1 or state.open.size <= setup.max_depth) {
-    read(setup, reader.read_header(setup, state, header, offset), bytes) == read(
-      setup,
-      State { ..state, position: state.position + size, events: state.events + added },
-      bytes[size..],
-    )
+  spec after = State {
+    ..state,
+    open,
+    position: state.position + size,
+    events: state.events + added,
   }
 
+  spec is_skimmed = header.tag % 4 == 2
+    and setup.is_skimming
+    and field.is_spent
+    and state.open.size <= setup.max_depth
+
+  claim if (header.tag % 4 == 1 or is_skimmed)
+      and (size == 0 or not setup.is_skimming or reader.skip_depth(open) == 0) {
+    read(setup, reader.read_header(setup, state, header, offset), bytes)
+      == read(setup, after, bytes[size..])
+  }
+
+  if header.tag % 4 != 1 and not is_skimmed { return }
   opened = reader.read_header(setup, state, header, offset)
-  if field.shape is :raw and 0 <= size <= bytes.size and not opened.open.is_empty() {
-    reads_raw(setup, opened, bytes, size)
+  prove opened.open == open + [field] and opened.open[..open.size] == open
+  if size == 0 {
+    prove opened.closed() == after
+  } else if not setup.is_skimming or reader.skip_depth(open) == 0 {
+    ready = if setup.is_skimming { opened.skimmed() } else { opened }
+    unfold reader.skip_depth(opened.open)
+    prove ready == State { ..state, open: open + [reader.Open { ..field, shape: :raw }] }
+    skimming_twice_is_once(opened)
+    prove read(setup, ready, bytes) == read(setup, opened, bytes)
+    reads_raw(setup, ready, bytes, size)
+    prove after_raw(ready, bytes[..size]).closed() == after
   }
+}
+
+pub proof fn stops_at_end(setup: Setup, state: State, bytes: [u8]) {
+  require not state.open.is_empty() and state.position == state.inner().end
+  claim read(setup, state, bytes)
+    == if state.inner().shape is :marked {
+      state.rejected(:unclosed, state.position)
+    } else {
+      read(setup, state.closed(), bytes)
+    }
+}
+
+pub proof fn catching_up_changes_nothing(setup: Setup, state: State, bytes: [u8]) {
+  decreases state.open.size
+  claim read(setup, state.caught_up(), bytes) == read(setup, state, bytes)
+
+  if not state.open.is_empty() { catching_up_changes_nothing(setup, state.closed(), bytes) }
 }
 
 pub proof fn stays_ended(setup: Setup, state: State, bytes: [u8]) {

@@ -5,18 +5,25 @@ part of paths
 spec fn is_leaf(node: Node, path: Int?, id: Int) -> Bool {
   node.path == path
     and node.place is none
+    and node.limit is none
+    and node.step_count == node.steps.size == 0
+    and node.unlisted == id
     and every number: FieldNumber { node.child(number) == id }
 }
 
 spec fn has_children(node: Node, draft: Draft, unlisted: Int) -> Bool {
-  every number: FieldNumber {
-    node.child(number) == (draft.children.get(number) else unlisted)
-  }
+  node.unlisted == unlisted
+    and node.steps == draft.children.keys()
+    and node.step_count == node.steps.size
+    and every number: FieldNumber {
+      node.child(number) == (draft.children.get(number) else unlisted)
+    }
 }
 
 spec fn is_made_from(node: Node, draft: Draft, paths: [List<Step>], first_leaf: Int) -> Bool {
   node.path == wanted.path_of(paths, draft.place)
     and node.place == some(draft.place)
+    and is_limit(node.limit, draft.limit)
     and has_children(
       node,
       draft,
@@ -30,6 +37,7 @@ spec fn is_trie(drafts: [Draft], paths: [List<Step>]) -> Bool {
     and drafts[0].place.is_empty()
     and drafts[0].parent == unwanted
     and (every draft in drafts { wanted.is_on_a_path(paths, draft.place) })
+    and (every draft in drafts { draft.limit == wanted.limit_of(paths, draft.place) })
     and (every index, draft in drafts {
       every before in 0..index { drafts[before].place != draft.place }
     })
@@ -62,5 +70,58 @@ spec fn follows(draft: Draft, path: [Int]) -> Bool {
     draft.children.has(path[draft.place.size])
   } else {
     true
+  }
+}
+
+// What `draft_trie` needs to know to judge one step of a path.
+proof fn step_of_path(paths: [List<Step>], index: Int, at: Int) {
+  require 0 <= index < paths.size and 0 <= at < paths[index].size
+
+  spec step = paths[index][at]
+  spec place = wanted.numbers(paths[index])[..at] + [step.number]
+
+  claim place == wanted.numbers(paths[index])[..at + 1] and wanted.is_on_a_path(paths, place)
+  claim wanted.is_on_a_path(paths[..index], place) or step.limit == wanted.limit_of(paths, place)
+  claim not wanted.is_valid(paths, index) or wanted.is_valid_step(paths, paths[index], at)
+  claim wanted.have_a_limit(paths) or (step.limit is none and wanted.limit_of(paths, place) is none)
+
+  prove place == wanted.numbers(paths[index])[..at + 1]
+  prove place.is_prefix_of(wanted.numbers(paths[index]))
+}
+
+proof fn children_are_steps(drafts: [Draft], paths: [List<Step>], index: Int) {
+  require is_trie(drafts, paths) and has_paths(drafts, paths) and 0 <= index < drafts.size
+  claim limits.are_steps_from(paths, drafts[index].place, drafts[index].children.keys())
+
+  draft = drafts[index]
+  prove every number: Int {
+    draft.children.has(number) == wanted.is_on_a_path(paths, draft.place + [number])
+  }
+}
+
+proof fn node_is_limited(nodes: [Node], drafts: [Draft], paths: [List<Step>], id: Int) {
+  require wanted.are_valid(paths) and is_trie(drafts, paths) and has_paths(drafts, paths)
+  require 0 <= id < nodes.size and nodes.size == root + drafts.size + paths.size
+  require is_leaf(nodes[unwanted], none, unwanted)
+  require every done, draft in drafts {
+    is_made_from(nodes[root + done], draft, paths, root + drafts.size)
+  }
+
+  require every done in 0..paths.size {
+    is_leaf(nodes[root + drafts.size + done], done, root + drafts.size + done)
+  }
+
+  claim has_right_limits(nodes, paths, id)
+
+  first_leaf = root + drafts.size
+  if id >= first_leaf {
+    prove is_leaf(nodes[id], id - first_leaf, id)
+  } else if id >= root {
+    draft = drafts[id - root]
+    prove is_made_from(nodes[id], draft, paths, first_leaf)
+    children_are_steps(drafts, paths, id - root)
+    limits.step_is_valid(paths, draft.place, 0)
+    wanted.stays_off_paths(paths, draft.place, 0)
+    prove stands_for(nodes, paths, nodes[id].unlisted, draft.place + [0])
   }
 }

@@ -22,7 +22,11 @@ pub spec data Open {
   shape: Shape,
   place: List<Int>,
   label: Label?,
-  may_skip: Bool,
+  counted: List<Int> = [],  // The number of each of its fields that has counted toward a limit.
+
+  // Whether nothing more could come out of it, leaving aside any field that's open inside it.
+  is_spent: Bool,
+
   offset: Int,
   start: Int,
   end: Int,
@@ -39,12 +43,12 @@ pub spec data State {
   ending: Ending? = none,
 } where ending is none or open.is_empty()
 
-pub spec fn start() -> State {
+pub spec fn start(paths: [List<Step>]) -> State {
   message = Open {
     shape: :marked,
     place: [],
     label: none,
-    may_skip: false,
+    is_spent: wanted.is_spent(paths, [], []),
     offset: 0,
     start: 0,
     end: 1 << 62,
@@ -53,7 +57,8 @@ pub spec fn start() -> State {
   State { events: [], open: [message] }
 }
 
-// Reads these bytes, and closes each field as soon as its end is reached.
+// Reads these bytes, and closes each field as soon as its end is reached. Skimming then takes any
+// offer that there is.
 pub spec fn read(setup: Setup, state: State, bytes: [u8]) -> State {
   opaque
 
@@ -65,7 +70,8 @@ pub spec fn read(setup: Setup, state: State, bytes: [u8]) -> State {
     return read(setup, state.closed(), bytes)
   }
 
-  if bytes.is_empty() { state } else { read(setup, read_byte(setup, state, bytes[0]), bytes[1..]) }
+  ready = if setup.is_skimming { state.skimmed() } else { state }
+  if bytes.is_empty() { ready } else { read(setup, read_byte(setup, ready, bytes[0]), bytes[1..]) }
 }
 
 pub spec fn read_byte(setup: Setup, state: State, byte: u8) -> State {
@@ -99,13 +105,16 @@ pub spec fn read_header(setup: Setup, state: State, header: Header, offset: Int)
   if header.tag < 4 { return state.rejected(:bad_tag, offset) }
   kind = header.tag % 4
   label = label_of(setup.paths, state.open, header.tag / 4, offset)
-  if kind == 0 { return state.reported(label, :integer(header.argument)) }
+  around = counting(setup.paths, state.open, header.tag / 4)
+  if kind == 0 {
+    return State { ..state, open: around }.reported(label, :integer(header.argument))
+  }
 
   field = field_of(setup, state, header, offset)
   if field.end > state.inner().end { return state.rejected(:overrun, offset) }
   if kind != 1 and state.open.size > setup.max_depth { return state.rejected(:too_deep, offset) }
 
-  opened = State { ..state, open: state.open + [field] }
+  opened = State { ..state, open: around + [field] }
   if field.shape is not :raw { return opened.reported(label, :begin) }
   if header.argument == 0 { opened.reported(label, :no_bytes) } else { opened }
 }
@@ -115,20 +124,43 @@ pub spec fn field_of(setup: Setup, state: State, header: Header, offset: Int) ->
   require not state.open.is_empty()
 
   kind = header.tag % 4
-  place = state.inner().place + [header.tag / 4]
+  place = state.inner().next_place(setup.paths, header.tag / 4)
   label = label_of(setup.paths, state.open, header.tag / 4, offset)
-  may_skip =
-    (kind == 1 and label is none) or (kind == 2 and wanted.is_irrelevant(setup.paths, place))
-  is_raw = kind == 1 or (may_skip and setup.is_skimming)
-  shape: Shape = if is_raw { :raw } else if kind == 2 { :counted } else { :marked }
+  is_spent = if kind == 1 { label is none } else { wanted.is_spent(setup.paths, place, []) }
+  shape: Shape = if kind == 1 { :raw } else if kind == 2 { :counted } else { :marked }
   end = if kind == 3 { state.inner().end } else { state.position + header.argument }
-  Open { shape, place, label, may_skip, offset, start: state.position, end }
+  Open { shape, place, label, is_spent, offset, start: state.position, end }
+}
+
+pub spec fn Open.next_place(self, paths: [List<Step>], number: Int) -> [Int] {
+  wanted.next_place(paths, @place, @counted, number)
+}
+
+// Whether its next field would count toward a limit, if it had this number.
+pub spec fn Open.would_count(self, paths: [List<Step>], number: Int) -> Bool {
+  wanted.limit_of(paths, @place + [number]) is not none
+    and not wanted.is_used_up(paths, @place, @counted, number)
+}
+
+// The open fields, once a field with this number has begun directly inside the last of them.
+pub spec fn counting(paths: [List<Step>], open: [Open], number: Int) -> [Open] {
+  opaque
+
+  require not open.is_empty()
+  claim result.size == open.size
+  claim result[open.size - 1].end == open[open.size - 1].end
+
+  inner = open[open.size - 1]
+  if not inner.would_count(paths, number) { return open }
+  counted = inner.counted + [number]
+  is_spent = wanted.is_spent(paths, inner.place, counted)
+  open.with_item_at(open.size - 1, Open { ..inner, counted, is_spent })
 }
 
 // The label of a field that's directly inside the last of these, or none if it isn't wanted.
 pub spec fn label_of(paths: [List<Step>], around: [Open], number: Int, offset: Int) -> Label? {
   container = try around.last()
-  path = try wanted.path_of(paths, container.place + [number])
+  path = try wanted.path_of(paths, container.next_place(paths, number))
   Label {
     path,
     number,
@@ -177,28 +209,56 @@ pub spec fn State.rejected(self, reason: Reason, offset: Int) -> State {
   State { events: @events, ending: :rejected(reason, offset) }
 }
 
+// Whether nothing more could come out of the open field at this depth.
+pub spec fn are_spent_from(open: [Open], depth: Int) -> Bool {
+  every index, field in open { index < depth or field.is_spent }
+}
+
+pub spec fn State.is_satisfied(self) -> Bool {
+  @is_done() or (@ending is none and are_spent_from(@open, 0))
+}
+
+pub spec fn may_skip(open: [Open], depth: Int) -> Bool {
+  0 < depth < open.size and open[depth].shape is not :marked and are_spent_from(open, depth)
+}
+
 // The position in `open` of the outermost field that may be skipped, or 0 if there's none.
 pub spec fn skip_depth(open: [Open]) -> Int {
-  claim result == 0 or (0 < result < open.size and open[result].may_skip)
+  opaque
+
+  claim result == 0 or may_skip(open, result)
   claim every index in 1..open.size {
-    if open[index].may_skip { 0 < result <= index }
+    if may_skip(open, index) { 0 < result <= index }
   }
 
-  if open.size <= 1 { return 0 }
+  if open.size <= 1 or not open[open.size - 1].is_spent { return 0 }
   outer = skip_depth(open[..open.size - 1])
-  if outer == 0 and open[open.size - 1].may_skip { open.size - 1 } else { outer }
+  if outer == 0 and open[open.size - 1].shape is not :marked { open.size - 1 } else { outer }
 }
 
-// How many of the next bytes may be left out.
+// How many of the next bytes may be left out. A field that's at its end has to be dealt with first.
 pub spec fn State.offer(self) -> Int {
   depth = skip_depth(@open)
-  if depth > 0 { @open[depth].end - @position } else { 0 }
+  if depth > 0 and @position < @inner().end { @open[depth].end - @position } else { 0 }
 }
 
-// Leaves out some bytes of the offer. The rest of it will be taken as raw contents.
+// Takes the offer, if there is one, so that all it covers will be read as raw contents.
+pub spec fn State.skimmed(self) -> State {
+  if @offer() > 0 { @given_up(skip_depth(@open)) } else { self }
+}
+
+// Takes the offer, and leaves out some of its bytes.
 pub spec fn State.skipped(self, size: Int) -> State {
   if @offer() == 0 { return self }
-  State { ..@given_up(skip_depth(@open)), position: @position + size }
+  State { ..@skimmed(), position: @position + size }.caught_up()
+}
+
+// Closes the bytes fields and counted containers whose ends have been reached.
+pub spec fn State.caught_up(self) -> State {
+  decreases @open.size
+
+  inner = @open.last() else return self
+  if @position >= inner.end and inner.shape is not :marked { @closed().caught_up() } else { self }
 }
 
 // Stops reading the contents of one of the open fields as fields.

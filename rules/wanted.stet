@@ -4,10 +4,22 @@
 import ../nestpush { Step }
 
 // The place that a path goes to.
-pub spec fn numbers(path: [Step]) -> [Int] { path.map(step => step.number) }
+pub spec fn numbers(path: [Step]) -> [Int] {
+  opaque
+
+  claim result.size == path.size
+
+  path.map(step => step.number)
+}
 
 pub spec fn without_limits(paths: [List<Int>]) -> [List<Step>] {
   paths.map(path => path.map(number => Step { number }))
+}
+
+pub spec fn have_a_limit(paths: [List<Step>]) -> Bool {
+  any path in paths {
+    any step in path { step.limit is not none }
+  }
 }
 
 // The lists of paths that can be compiled.
@@ -16,6 +28,8 @@ pub spec fn are_valid(paths: [List<Step>]) -> Bool {
 }
 
 pub spec fn is_valid(paths: [List<Step>], index: Int) -> Bool {
+  opaque
+
   require 0 <= index < paths.size
 
   path = paths[index]
@@ -74,4 +88,27 @@ pub proof fn stays_off_paths(paths: [List<Step>], place: [Int], number: Int) {
   claim is_on_a_path(paths, place) or not is_on_a_path(paths, place + [number])
   claim is_on_a_path(paths, place + [number])
     or path_of(paths, place + [number]) == path_of(paths, place)
+}
+
+// Whether the step with this number has reached its limit, in a container at a place. `counted` has
+// the number of each field there that has counted toward a limit.
+pub spec fn is_used_up(paths: [List<Step>], place: [Int], counted: [Int], number: Int) -> Bool {
+  limit_of(paths, place + [number]) is some(limit) and counted.count_of(number) >= limit
+}
+
+// The place of that container's next field. One that's past its limit is treated as if no path
+// named it, so its place ends in 0, which no valid path has.
+pub spec fn next_place(paths: [List<Step>], place: [Int], counted: [Int], number: Int) -> [Int] {
+  place + [if is_used_up(paths, place, counted, number) { 0 } else { number }]
+}
+
+// Whether that container isn't wanted, and no further field of it could be or hold one that is.
+pub spec fn is_spent(paths: [List<Step>], place: [Int], counted: [Int]) -> Bool {
+  opaque
+
+  claim not result or path_of(paths, place) is none
+
+  path_of(paths, place) is none and every number: Int {
+    is_irrelevant(paths, next_place(paths, place, counted, number))
+  }
 }
