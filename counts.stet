@@ -71,14 +71,15 @@ pub fn Counts.new(limits: Size, depths: Size) -> Counts {
   }
 }
 
-pub fn Counts.is_used_up(self, limit: Limit, container: Int) -> Bool {
+// This and `add` are internal, or each importer's release would have to prove the decoder again.
+internal fn Counts.is_used_up(self, limit: Limit, container: Int) -> Bool {
   proved require @has_room(limit.index + 1, 0)
 
   @matched[limit.index].value_in(container) >= limit.most
 }
 
 // Counts a field that's within its limit. Returns how many of its container's steps are used up.
-pub fn Counts.add(edit self, limit: Limit, container: Int, depth: Size) -> Int {
+internal fn Counts.add(edit self, limit: Limit, container: Int, depth: Size) -> Int {
   proved require @has_room(limit.index + 1, depth + 1)
   proved require @matched_in(limit.index, container) < limit.most
   proved require @used_up_in(depth, container) < Int.max_value()
