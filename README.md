@@ -1,7 +1,7 @@
 # nestpush
 Picks a few fields out of a nested binary message that may be larger than memory, while its bytes are still arriving. You list the paths that you want and push chunks of any size. Wanted values come out as they pass, and the decoder tells you how many bytes you may skip unread.
 
-Add it to a project with `stet add DIR acme/nestpush`, where DIR is this folder. That checks the proofs, which takes about half a minute. This program reads the demo's sample (below), so its package.stet has to say `may read otters.bin`.
+Add it to a project with `stet add DIR acme/nestpush`, where DIR is this folder. That checks the proofs, which takes about a minute. This program reads the demo's sample (below), so its package.stet has to say `may read otters.bin`.
 
 ```stet
 import io
@@ -35,17 +35,74 @@ fn main() {
 | Call | What it does |
 |-|-|
 | `Table.compile(paths)` | Compiles lists of field numbers. Many decoders can share one table. |
+| `Table.compile_limited(paths)` | The same for lists of `Step`, each of which may have a limit (below). |
 | `Decoder.new(table, max_depth = 64)` | Starts a message, and allocates the whole stack, at 56 bytes a level. So don't pass a huge `max_depth` to mean no limit. |
 | `push(chunk, visit)` | Checks every header in the chunk, and calls `visit` with the wanted fields. Returns `:more`, `:skip(count)` or `:done(bytes_used)`. |
-| `skim(chunk, visit)` | The same, but it jumps over unwanted counted containers inside the chunk, and so doesn't see damage in them. |
+| `skim(chunk, visit)` | The same, but it takes each offer itself as far as the chunk goes, and so doesn't see damage in what it jumps over. |
 | `skip(count)` | Honors a request, or a part of one. You may also ignore it and push the bytes. `skippable()` repeats the offer. |
+| `is_satisfied()` | Says whether nothing more could come out, so that you may stop reading. |
 | `finish()` | Fails unless the whole message was decoded. |
 
 A bytes value comes out in pieces, one for each chunk that it's in. A wanted container comes out as `:begin`, all that it holds, and `:end`. A field's `parent` tells repeated containers apart. Values come out before the rest of the message has been checked, so wait for `finish` before you act on them for good.
 
+**A tail of zeros can read as a whole message,** since the end marker is a zero byte and there's no checksum. That can happen to a file that was given its full size and then only partly written: `05 04 61 62 00 00 00` passes `finish`, with a value that ends in two zeros. The only sign is that bytes may be left over after `:done`, so keep a checksum of your own if this matters.
+
 `import acme/nestpush/writer` has the functions that write a message.
 
-Your program may say `must only panic explicitly` and `must terminate`. It can't say `must not panic`, which doesn't use the package's longer proofs, and so counts 15 of its checks as able to fail. Put `claim never panics` on your function that decodes instead.
+Your program may say `must only panic explicitly` and `must terminate`. It can't say `must not panic`, which doesn't use the package's longer proofs, and so counts some of its checks as able to fail. Put `claim never panics` on your function that decodes instead.
+
+## Limits
+Any field may repeat, so a plain path is looked for to the end of its container. A step with a limit of N only matches the first N fields with its number, of any kind, directly inside one container or the message. Each container counts afresh. A field past the limit is treated as if no path named that step, so it's unwanted unless a shorter path wants a container around it.
+
+```stet
+import acme/nestpush { Decoder, Step, Table }
+import acme/nestpush/writer
+
+fn main() {
+  // Three batches, each with an id in field 1 and then a thousand readings.
+  var message = List<u8>()
+  for id in 1..=3 {
+    var batch = List<u8>()
+    writer.integer(edit batch, 1, u64(id))
+    for _ in 0..1000 { writer.integer(edit batch, 2, 7) }
+    writer.counted(edit message, 2, batch)
+  }
+
+  writer.end(edit message)
+
+  // The first 1 of each of the first two 2s.
+  table = Table.compile_limited([[Step { number: 2, limit: 2 }, Step { number: 1, limit: 1 }]])
+  var decoder = Decoder.new(table)
+  while not decoder.is_satisfied() {
+    chunk = message[min(decoder.position, message.size)..].first_items(16)
+    if chunk.is_empty() { decoder.finish() }  // This fails, since the message was cut short.
+    request = decoder.skim(chunk, field => if field.value is :integer(id) {
+      Console.print("batch {id}")
+    })
+
+    if request is :skip(count) and not decoder.is_satisfied() {
+      Console.print("skipping {count} bytes")
+      decoder.skip(count)
+    }
+  }
+
+  Console.print("stopped at byte {decoder.position} of {message.size}")
+}
+```
+
+It prints:
+
+```text
+batch 1
+skipping 1989 bytes
+batch 2
+stopped at byte 2021 of 6016
+```
+
+- **Skips.** Once nothing more could come out of a counted container, the rest of it is offered, up to the end of the outermost such container. That's judged by the paths and the counts, and not by the room that's left. A wanted field comes out whole first.
+- **Stopping.** The decoder is satisfied once nothing more could come out of the message, which includes when it has ended or there are no paths. It isn't after a failed `push` or `skim`. If you stop there, the rest is unchecked, and `finish` fails unless the message's end was reached. A `skip` to the end of a container can satisfy it too, or lead to another offer.
+- **Refusals.** Besides a `BadPath`, `compile_limited` can fail with a `BadLimit`. That's `:below_one(path)`, or `:conflict(path)` if a path begins with the same numbers as an earlier one and doesn't give those steps the same limits, or none where it has none.
+- **Memory.** If its table has any limits, a decoder takes 16 bytes more for each limited step and for each level, however large the limits are. Decoders that share a table count separately.
 
 ## The demo
 demo/main.stet reads from a file or a pipe. This sample is a sparse file, which takes a few kilobytes of disk.
@@ -60,6 +117,11 @@ It prints:
     3.1: field 1 is 86400
     3.2: field 2 has 12 of its 12 bytes: river camera
     skipped 99,999,995,934 of 100,000,000,051 bytes
+
+A limit goes after a colon: `2.1:1` is the first 1 of every 2, and `2:10.1` is every 1 of the first ten 2s. If any path has one, the demo stops reading once it's satisfied. So `tmp/demo pick otters.bin 1:1` prints:
+
+    1:1: field 1 has 14 of its 14 bytes: Otters at dawn
+    stopped early: the rest is unchecked
 
 ## The format
 A **varint** holds up to 64 bits in 1 to 9 bytes. Each leading 1 bit of its first byte stands for one more byte. After those and a 0 bit comes the number, highest bit first. So 5 is `05`, 300 is `81 2c`, and `ff` is followed by all 64 bits. A varint may be longer than it needs to be.
@@ -89,32 +151,34 @@ bench/main.stet times messages that are dense with small fields, which is the sl
 ## What's proved, and what's only tested
 rules/ defines the format, what a list of paths asks for, and a plain reader that takes one byte at a time. The proofs are against those definitions. proved.stet states the promises, and proofs/ has the steps.
 
-Proved, for any input, valid or damaged:
-- `push`, `skim`, `skip` and `finish` do just what the plain reader does, however the message is cut into chunks. That covers which values come out and in what order, the ends that the headers gave, the size of each offer, and the reason and offset of each rejection.
+Proved, with or without limits, for any input, valid or damaged:
+- `push`, `skim`, `skip`, `is_satisfied` and `finish` do just what the plain reader does, however the message is cut into chunks. That covers which values come out and in what order, the ends that the headers gave, the size of each offer, and the reason and offset of each rejection.
 - A child that claims more bytes than any enclosing container has left is rejected at its header, and nothing of it comes out. That's for the headers that are read, and not those in a container that's skipped or skimmed over.
 - No skip passes over a wanted field. Whatever bytes an offer covers, nothing would come out if you pushed them.
-- None of those four calls panics, loops forever or allocates, unless your `visit` does or you skip more than was offered.
+- Once the decoder is satisfied, nothing more comes out, whatever calls follow and whatever bytes they're given.
+- None of those five calls panics, loops forever or allocates, unless your `visit` does or you skip more than was offered.
 
 Proved, for a valid message, which is one that the plain reader accepts:
 - Any mix of `push`, `skim` and whole or partial skips accepts it, and gives the same values as feeding every byte.
 - If it's cut short, `finish` fails, even after a skip past the cut.
 
-Proved of `Table.compile`:
-- It accepts exactly the lists with no empty path, repeated path or number out of range, and never panics or hangs.
-- The table gives each field the longest path that it's at or inside. It rules a container out exactly when that isn't wanted and no path goes through it.
+Proved of `Table.compile` and `Table.compile_limited`:
+- They accept exactly the lists with no empty path, repeated path, number out of range, limit below 1 or conflict of limits.
+- They never panic or hang. So the one call of `panic` that `stet add` mentions is never reached.
+- The table gives each field the longest path that it's at or inside, and each step its limit. It rules a container out exactly when that isn't wanted and no path goes through it.
 
 Where the proofs stop:
 - They're about a record of what's passed to `visit`, which one two-line function (`deliver`) keeps. That it really calls `visit` with each field that it records is only tested.
 - They're checked for the `visit` functions in this repository, which include ones that change things, print and fail. Your build doesn't check them again for yours.
 - They say nothing about the values that came out of a call whose `visit` failed, or about how long a call takes.
-- They assume that there's memory for the table and the stack. If there isn't, `Table.compile` or `Decoder.new` ends the program.
+- They assume that there's memory for the table, the stack and the counts. If there isn't, compiling or `Decoder.new` ends the program.
 
 Only tested, mostly by comparing the decoder with a second model (tests/model.tests) on random valid and damaged messages, with random chunks and mixes of calls:
-- The definitions in rules/ match the format as it's described above, so that valid messages are accepted and each offer reaches as far as it could.
+- The definitions in rules/ match the format and the limits as they're described above, so that valid messages are accepted, a limit takes the right fields, each offer reaches as far as it could, and the decoder is satisfied as soon as it could be.
 - No piece of a bytes value is empty, unless the whole value is.
 - After `visit` has failed, later calls fail with `:interrupted`.
-- A `BadPath` names the right path and reason.
-- The writer and the demo. Of the writer, it's only proved that its guards can't fail.
+- A `BadPath` or a `BadLimit` names the right path and reason.
+- The writer, the demo and the example of limits. Of the writer, it's only proved that its guards can't fail.
 - Adding the package reports no unproved guard or loop, and a program that uses it can be released, even if it says `must only panic explicitly` and `must terminate` (test/importer.sh).
 
 Checked at run time: `skip` panics if it's given more than was offered.

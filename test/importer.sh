@@ -50,7 +50,7 @@ cat > src/main.stet <<'END'
 must only panic explicitly
 must terminate
 
-import acme/nestpush { Decoder, Table }
+import acme/nestpush { Decoder, Step, Table }
 import acme/nestpush/writer
 
 fn main() {
@@ -77,9 +77,23 @@ fn main() {
   }
 
   decoder.finish()
-  Console.print("{numbers}")
+
+  var limited = Decoder.new(Table.compile_limited([[Step { number: 2, limit: 1 }]]))
+  _ = limited.push([0x08, 5, 0x08, 6], field => numbers.push(field.number))
+  if limited.is_satisfied() { Console.print("{numbers}") }
 }
 END
 
 stet release > released.txt 2>&1 || { cat released.txt; exit 1; }
-test "$(out/main)" = "[1, 4, 0]"
+test "$(out/main)" = "[1, 4, 0, 2]"
+
+# README.md's example of limits prints what it's said to.
+block() {
+  sed -n '/^## Limits/,/^## The demo/p' "$package/README.md" \
+    | sed -n '/^```'"$1"'$/,/^```$/p' | sed '1d;$d'
+}
+
+block stet > src/main.stet
+block text > expected.txt
+stet run > printed.txt
+diff expected.txt printed.txt
