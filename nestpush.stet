@@ -302,7 +302,9 @@ fn Decoder.give_up(edit self) {
   }
 
   @open_fields = proof_only(@state_at(0).given_up(@stack[@depth].skip_depth).open)
-  @depth = @stack[@depth].skip_depth
+
+  // The `min` changes nothing, but it lets an importer's build see that `decode`'s loop ends.
+  @depth = min(@stack[@depth].skip_depth, @depth)
   @stack[@depth].shape = :raw
   @held = PartialHeader()
 }
@@ -381,6 +383,10 @@ fn Decoder.decode_with_limits<E>(
 
   claim if fails Rejected(rejected) { @state() == expected and is_rejection(rejected, expected) }
 
+  // As in `push`, these are for an importer's guards.
+  claim if succeeds and result is :skip(size) { size == @skippable() }
+  claim if succeeds and result is :done(used) { used <= chunk.size }
+
   @decode(chunk, is_skimming, true, visit)
 }
 
@@ -451,7 +457,8 @@ inline fn Decoder.decode<E>(
 
 inline fn Decoder.take_offer(edit self, chunk: ProofOnly<List<u8>>, at: Size) {
   proved require @is_inside(chunk, at)
-  claim @is_inside(chunk, at) and @position == old @position and @depth <= old @depth
+  claim @is_inside(chunk, at) and @position == old @position
+  claim @depth <= old @depth
   claim @outlook(true, chunk, at) == (old self).outlook(true, chunk, at)
   claim reading.is_ready(@setup(true), @state_at(at))
 
