@@ -71,6 +71,16 @@ pub fn Counts.new(limits: Size, depths: Size) -> Counts {
   }
 }
 
+// Forgets every count, since another message's containers may start at the same offsets.
+internal fn Counts.clear(edit self) {
+  claim @are_zero_in(0) and @latest == 0
+  claim @matched.size == old @matched.size and @used_up.size == old @used_up.size
+
+  @matched.fill(Count {})
+  @used_up.fill(Count {})
+  @latest = proof_only(0)
+}
+
 // This and `add` are internal, or each importer's release would have to prove the decoder again.
 internal fn Counts.is_used_up(self, limit: Limit, container: Int) -> Bool {
   proved require @has_room(limit.index + 1, 0)

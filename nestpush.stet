@@ -104,12 +104,13 @@ data Frame {
 
 type Status = reading | done | rejected(Rejected)
 
-// Decodes one message.
+// Decodes one message at a time.
 pub type Decoder {
   table: Table,
   status: Status = :reading,
+  is_first_message: Bool = true,
 
-  // The offset of the next byte that the decoder expects.
+  // The offset of the next byte that the decoder expects, from the start of the current message.
   pub readonly position: Offset = 0,
 
   // The message is at index 0, and the innermost open field is at `depth`. The last slot is kept
@@ -120,7 +121,7 @@ pub type Decoder {
   held: PartialHeader = PartialHeader(),
   counts: Counts,
 
-  // The stack as the plain reader would have it, and all that has been passed to a `visit`.
+  // The stack as the plain reader would have it, and all that has come out of this message.
   open_fields: ProofOnly<List<Open>>,
   delivered: ProofOnly<List<Event>> = proof_only([]),
 } where depth < stack.size
@@ -200,7 +201,32 @@ pub fn Decoder.new(table: Table, max_depth: u32 = default_max_depth) -> Decoder 
   claim result.state() == reader.start(table.paths)
   claim result.setup(false) == Setup { paths: table.paths, max_depth }
 
-  message = Frame {
+  stack = List.filled(Int(max_depth) + 2, message_frame(table))
+  counts = Counts(paths.limits_in(table), stack.size)
+  proof message_starts_right(table, counts)
+  Decoder { table, stack, counts, open_fields: proof_only(reader.start(table.paths).open) }
+}
+
+// Starts on the next message, and reads it as a new decoder would. It may be called after a failure
+// or partway through a message, whose rest is then never checked. It allocates nothing.
+pub fn Decoder.next_message(edit self) {
+  claim @state() == reader.start(@setup(false).paths) and @setup(false) == (old self).setup(false)
+  claim @is_between_messages()
+
+  @status = :reading
+  @position = 0
+  @is_first_message = false
+  @stack[0] = message_frame(@table)
+  @depth = 0
+  @held = PartialHeader()
+  @counts.clear()
+  @open_fields = proof_only(reader.start(@table.paths).open)
+  @delivered = proof_only([])
+  proof message_starts_right(@table, @counts)
+}
+
+fn message_frame(table: Table) -> Frame {
+  Frame {
     shape: :marked,
     node: paths.root,
     number: 0,
@@ -209,19 +235,6 @@ pub fn Decoder.new(table: Table, max_depth: u32 = default_max_depth) -> Decoder 
     end: max_message_size,
     is_spent: paths.node(table, paths.root).step_count == 0,
   }
-
-  stack = List.filled(Int(max_depth) + 2, message)
-  counts = Counts(paths.limits_in(table), stack.size)
-  spec open = reader.start(table.paths).open
-  proof {
-    prove paths.is_node_for(table, paths.root, [])
-    paths.node_has_limits(table, paths.root, [])
-    limits.none_start_used_up(table.paths, [], paths.node(table, paths.root).steps)
-    limits.spent_when_all_are_used_up(table.paths, [], [], paths.node(table, paths.root).steps)
-    counting.start_right(table, counts, container_of(message, open[0]))
-  }
-
-  Decoder { table, stack, counts, open_fields: proof_only(open) }
 }
 
 // Decodes the next chunk, which may have any size, and calls `visit` with each wanted field in it.
@@ -346,9 +359,10 @@ pub fn Decoder.is_satisfied(self) -> Bool {
   }
 }
 
-// Call this when the input has ended. It fails unless the whole message has been decoded.
+// Call this when the input has ended. It fails unless the whole of the current message has been
+// decoded, or there have been no bytes since `next_message`.
 pub fn Decoder.finish(self) fails Rejected {
-  claim succeeds == @state().is_done()
+  claim succeeds == (@state().is_done() or @is_between_messages())
   claim if fails Rejected(rejected) {
     if @status is :reading {
       rejected == Rejected { reason: :truncated, offset: @position }
@@ -358,10 +372,15 @@ pub fn Decoder.finish(self) fails Rejected {
   }
 
   match @status {
+    :reading if @is_between_messages() => {}
     :reading => fail Rejected { reason: :truncated, offset: @position }
     :done => {}
     :rejected(rejected) => fail rejected
   }
+}
+
+internal fn Decoder.is_between_messages(self) -> Bool {
+  not @is_first_message and @status is :reading and @position == 0
 }
 
 fn Decoder.has_limits(self) -> Bool { paths.limits_in(@table) > 0 }
@@ -831,7 +850,7 @@ fn Decoder.pop(edit self) {
   @depth -= 1
 }
 
-// This is the only place that calls `visit` or changes `delivered`.
+// This is the only place that calls `visit` or adds to `delivered`.
 inline fn deliver<E>(
   field: Field?,
   edit delivered: ProofOnly<List<Event>>,

@@ -32,6 +32,21 @@ spec fn container_of(frame: Frame, field: Open) -> counting.Container {
   }
 }
 
+proof fn message_starts_right(table: Table, tally: Counts) {
+  require tally.are_zero_in(0)
+
+  spec message = reader.start(table.paths).open[0]
+
+  claim agrees(table, message_frame(table), message)
+  claim counting.are_right(table, tally, container_of(message_frame(table), message))
+
+  prove paths.is_node_for(table, paths.root, [])
+  paths.node_has_limits(table, paths.root, [])
+  limits.none_start_used_up(table.paths, [], paths.node(table, paths.root).steps)
+  limits.spent_when_all_are_used_up(table.paths, [], [], paths.node(table, paths.root).steps)
+  counting.start_right(table, tally, container_of(message_frame(table), message))
+}
+
 proof fn skip_depth_is_right(decoder: Decoder, index: Int) {
   require 0 <= index <= decoder.depth
   decreases index

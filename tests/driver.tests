@@ -1,5 +1,6 @@
 // Runs the real decoder, and records what it does in the model's terms.
 
+import codec
 import random { Rng }
 import ../nestpush { Decoder, Field, Step, Table }
 import ./model
@@ -46,6 +47,14 @@ pub fn compile(paths: [List<model.Step>]) -> Table {
 pub fn Run.limited(paths: [List<model.Step>], max_depth: u32 = 64) -> Run {
   Run { decoder: Decoder.new(compile(paths), max_depth) }
 }
+
+pub fn start(paths: Str) -> Run { Run.limited(parse(paths)) }
+
+pub fn hex(text: Str) -> List<u8> {
+  codec.from_hex(text.replace(" ", "")) else panic("{text} isn't hex")
+}
+
+pub fn values(run: Run) -> List<model.Value> { run.fields.map(field => field.value) }
 
 pub fn Run.push(edit self, chunk: [u8]) -> nestpush.Request {
   @decoder.push(chunk, field => record(edit @fields, field))

@@ -1,21 +1,12 @@
 // Tests of paths whose steps have limits.
 
-import codec
 import random
 import ../nestpush { BadLimit, BadPath, Decoder, Rejected, Table }
-import ./driver { Habit, Run }
+import ./driver { Habit, Run, hex, start, values }
 import ./model
 import ./samples
 
 fn compile(paths: Str) -> Table { driver.compile(driver.parse(paths)) }
-
-fn start(paths: Str) -> Run { Run.limited(driver.parse(paths)) }
-
-fn hex(text: Str) -> List<u8> {
-  codec.from_hex(text.replace(" ", "")) else panic("{text} isn't hex")
-}
-
-fn values(run: Run) -> List<model.Value> { run.fields.map(field => field.value) }
 
 test "a limit below 1 is refused" {
   expect compile("1:0") fails BadLimit.below_one(0)

@@ -1,0 +1,146 @@
+// Tests of reading one message after another with the same decoder.
+
+import random { Rng }
+import ../nestpush { Decoder, Rejected }
+import ../writer
+import ./driver { Habit, Run, hex, start, values }
+import ./model
+import ./samples
+
+data Full {}
+
+test "the rest of a chunk is read as the next message, with offsets from 0" {
+  log = hex("04 07 00 04 08 00")
+  var run = start("1")
+  expect run.push(log) == :done(3) and values(run) == [:integer(7)]
+  run.decoder.next_message()
+  expect run.push(log[3..]) == :done(3)
+  expect values(run) == [:integer(7), :integer(8)] and run.fields[1].offset == 0
+  run.decoder.next_message()
+  expect run.push([]) == :more and run.decoder.position == 0
+  run.decoder.finish()
+}
+
+test "a container counts afresh where the last message had one at the same offset" {
+  var run = start("1.2:1")
+  for message in [hex("06 04 08 07 08 08 00"), hex("06 04 08 05 08 06 00")] {
+    for byte in message[..4] { _ = run.push([byte]) }
+    expect run.decoder.skippable() == 2
+    for byte in message[4..] { _ = run.push([byte]) }
+    run.decoder.next_message()
+  }
+
+  expect values(run) == [:integer(7), :integer(5)]
+}
+
+test "an offer and being satisfied don't carry over" {
+  var run = start("1:1")
+  expect run.push(hex("04 07 09 64")) == :skip(100) and run.decoder.is_satisfied()
+  run.decoder.next_message()
+  expect not run.decoder.is_satisfied() and run.decoder.skippable() == 0
+  expect run.push(hex("04 08 00")) == :done(3) and values(run) == [:integer(7), :integer(8)]
+}
+
+test "a rejection doesn't carry over" {
+  var run = start("2")
+  expect run.push(hex("06 01 05")) fails Rejected { reason: :overrun, offset: 2 }
+  run.decoder.next_message()
+  expect run.push(hex("08 07 00")) == :done(3) and values(run) == [:integer(7)]
+}
+
+test "the greatest depth is kept" {
+  var run = Run.new([[2]], max_depth: 1)
+  expect run.push(hex("07 00 00")) == :done(3)
+  run.decoder.next_message()
+  expect run.push(hex("07 07")) fails Rejected { reason: :too_deep, offset: 1 }
+}
+
+test "a log may end once the next message is started, however the last was left" {
+  var run = start("1")
+  _ = run.push(hex(each("", "04 07 00", "04", "07 05 02 61", "09 64", "01"))) catch _ { :more }
+  for _ in 0..each(1, 2) { run.decoder.next_message() }
+  run.decoder.finish()
+  expect run.push([]) == :more and run.skim([]) == :more
+  run.decoder.skip(0)
+  run.decoder.finish()
+}
+
+test "once the next message has had a byte, finishing judges it" {
+  (bytes, rejected) = each<(Text, Rejected)>(
+    ("04", Rejected { reason: :truncated, offset: 1 }),
+    ("80", Rejected { reason: :truncated, offset: 1 }),
+    ("04 08", Rejected { reason: :truncated, offset: 2 }),
+    ("01", Rejected { reason: :bad_tag, offset: 0 }),
+    ("08 07", Rejected { reason: :interrupted, offset: 0 }),
+  )
+
+  var run = start("2")
+  expect run.push(hex("00")) == :done(1)
+  run.decoder.next_message()
+  _ = run.decoder.push(hex(bytes), _ => fail Full {}) catch _ { :more }
+  expect run.decoder.finish() fails rejected
+}
+
+test "a new decoder that has had no bytes is truncated" {
+  var run = start("1")
+  if each(true, false) { _ = run.push([]) }
+  expect run.decoder.finish() fails Rejected { reason: :truncated, offset: 0 }
+}
+
+test "every message may be the largest" {
+  // Its header takes 10 bytes, and what follows the skip takes 5.
+  length = nestpush.max_message_size - 15
+  var header = List<u8>(), run = start("2:1.1:1")
+  writer.begin_counted(edit header, 1, u64(length))
+  for count in 1..=5 {
+    expect run.push(header) == :skip(length)
+    run.decoder.skip(length)
+    expect run.push(hex("0a 02 04 07 00")) == :done(5) and run.fields.size == count
+    run.decoder.next_message()
+  }
+}
+
+// Leaves the decoder anywhere in a message, at its end, rejected or interrupted.
+fn read_some(edit decoder: Decoder, message: [u8], edit rng: Rng) {
+  chunk = message.first_items(rng.below(2 * message.size + 1))
+  _ = match rng.below(3) {
+    0 => decoder.push(chunk, _ => {})
+    1 => decoder.skim(chunk, _ => {})
+    else => decoder.push(chunk, _ => if rng.below(3) == 0 { fail Full {} })
+  }
+
+  if rng.below(2) == 0 { decoder.skip(rng.below(decoder.skippable() + 1)) }
+}
+
+fn any_message(edit rng: Rng) -> List<u8> {
+  if rng.below(2) == 0 { samples.message(edit rng) } else { samples.damaged_message(edit rng) }
+}
+
+test "whatever came before, the next message reads as in a new decoder and the model" (seed: Int) {
+  var rng = random.new(seed)
+  for habit in Habit.all {
+    paths = samples.paths(edit rng)
+    max_depth = rng.below(7)
+    var run = Run.limited(paths, u32(max_depth))
+    for _ in 0..8 {
+      // A stale count would show most easily in a second reading of the same message.
+      message = any_message(edit rng)
+      earlier = if rng.below(2) == 0 { message } else { any_message(edit rng) }
+      read_some(edit run.decoder, earlier, edit rng) catch _ {}
+      run.decoder.next_message()
+      run = Run { decoder: run.decoder }
+
+      var fresh = Run.limited(paths, u32(max_depth)), same_rng = copy rng
+      expect run.decoder.is_satisfied() == fresh.decoder.is_satisfied()
+      run.decoder.finish()
+      if message.is_empty() { continue }  // That's the log's end, and not a message.
+
+      outcome = run.feed(message, habit, 12, edit rng)
+      expect outcome == fresh.feed(message, habit, 12, edit same_rng)
+      expect run.offers == fresh.offers and run.satisfied == fresh.satisfied
+      options = model.Options { max_depth, lapses: run.lapses }
+      expect outcome == model.read(message, paths, options).outcome
+      run.decoder.next_message()
+    }
+  }
+}
