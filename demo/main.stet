@@ -1,8 +1,9 @@
-// A program that uses the package. It writes a sample message, and picks fields out of any message.
+// A program that uses the package. It writes a sample message, and picks fields out of any message
+// or log of messages.
 
 import cli
 import io
-import nestpush { Decoder, Field, Step, Table }
+import nestpush { Decoder, Field, Offset, Step, Table }
 import system
 import nestpush/writer
 
@@ -12,6 +13,8 @@ type Command =
   | sample(file: cli.File, video_bytes: VideoSize)
   // print the fields at paths such as 3.1 or 2:10.1
   | pick(file: cli.FileOrDash, paths: List<Text>)
+  // print those fields for every message of a log
+  | each(file: cli.FileOrDash, paths: List<Text>)
 
 type VideoSize = Int where 0 <= it <= 1 << 50
 
@@ -28,6 +31,7 @@ fn main() -> u8 {
   match command {
     :sample(file, video_bytes) => write_sample(file.path(), video_bytes)
     :pick(file, paths) => pick(file.path(), paths)
+    :each(file, paths) => pick_from_each(file.path(), paths)
   }
 
   0
@@ -39,17 +43,11 @@ fn pick(file: Path?, paths: [Text]) {
   var decoder = Decoder.new(Table.compile_limited(steps))
   var input = io.reader_or_stdin(file), skipped = 0
   while input.next() is some(chunk) {
-    match decoder.skim(chunk, field => Console.print("{paths[field.path]}: {describe(field)}")) {
+    match decoder.skim(chunk, field => print_field(paths, field)) {
       :more => {}
       // A seek in a pipe would read on.
       :skip(_) if may_stop_early and decoder.is_satisfied() => {}
-      :skip(size) => {
-        // If the input is too short for the skip, this stops at its end, which `finish` reports.
-        _ = input.seek(min(decoder.position + size, system.no_limit))
-        passed = input.position() - decoder.position
-        decoder.skip(passed)
-        skipped += passed
-      }
+      :skip(size) => skipped += honor_skip(edit decoder, edit input, size)
       :done(_) => break
     }
 
@@ -63,6 +61,38 @@ fn pick(file: Path?, paths: [Text]) {
   Console.print("skipped {skipped.with_commas()} of {decoder.position.with_commas()} bytes")
 }
 
+fn pick_from_each(file: Path?, paths: [Text]) {
+  var decoder = Decoder.new(Table.compile_limited(paths.map(parse_path)))
+  var input = io.reader_or_stdin(file), messages = 0
+  while input.fill(1) > 0 {
+    request = decoder.skim(input.buffered(), field => print_field(paths, field))
+
+    // What follows a message's end stays in the buffer for the next one.
+    input.skip(if request is :done(used) { used } else { input.buffered().size })
+    match request {
+      :more => {}
+      :skip(size) => _ = honor_skip(edit decoder, edit input, size)
+      :done(_) => {
+        messages += 1
+        Console.print("message {messages} ends at byte {input.position()}")
+        decoder.next_message()
+      }
+    }
+  }
+
+  decoder.finish()
+}
+
+// Returns how many bytes were passed. If the input is too short for the skip, this stops at its
+// end, which `finish` reports.
+fn honor_skip(edit decoder: Decoder, edit input: io.Reader, size: Offset) -> Int {
+  start = input.position()
+  _ = input.seek(min(start + size, system.no_limit))
+  passed = input.position() - start
+  decoder.skip(passed)
+  passed
+}
+
 fn parse_path(text: Text) -> List<Step> {
   text.split('.').map(part => parse_step(part) else fail NotAPath { text })
 }
@@ -73,6 +103,10 @@ fn parse_step(text: Str) -> Step? {
   number = try before.to_int()
   limit = after else return Step { number }
   Step { number, limit: try limit.to_int() }
+}
+
+fn print_field(paths: [Text], field: Field) {
+  Console.print("{paths[field.path]}: {describe(field)}")
 }
 
 fn describe(field: Field) -> Text {

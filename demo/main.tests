@@ -104,3 +104,81 @@ test "the demo refuses a bad limit" with scenarios {
     expect result.exit_code == 1 and result.stderr.contains(error)
   })
 }
+
+test "each reads every message of a pipe, and doesn't stop early" with scenarios {
+  scenarios.run(main, autostart: false, () => {
+    stdout = """
+      1:1: field 1 is 7
+      message 1 ends at byte 5
+      message 2 ends at byte 6
+      1:1: field 1 is 8
+      message 3 ends at byte 9
+
+      """
+    expect run_command("each - 1:1", [0x04, 7, 0x04, 9, 0x00, 0x00, 0x04, 8, 0x00])
+      == CommandResult { stdout }
+  })
+}
+
+test "each skips the video of two samples in a row" with scenarios {
+  scenarios.run(main, autostart: false, () => {
+    _ = run_command("sample otters.bin 1000000")
+    sample = read_file_bytes("otters.bin") else panic("the sample wasn't written")
+    write_file("log.bin", sample + sample)
+    stdout = """
+      3.1: field 1 is 86400
+      message 1 ends at byte 1000045
+      3.1: field 1 is 86400
+      message 2 ends at byte 2000090
+
+      """
+    expect run_command("each log.bin 3.1") == CommandResult { stdout }
+    expect run_command("each - 3.1", sample + sample) == CommandResult { stdout }
+  })
+}
+
+test "each fails at the place in its last message where a log was cut" (cut: Cut) with scenarios {
+  scenarios.run(main, autostart: false, () => {
+    _ = run_command("sample otters.bin 20000")
+    sample = read_file_bytes("otters.bin") else panic("the sample wasn't written")
+    log = sample + sample[..cut]
+    write_file("log.bin", log)
+    stdout = "message 1 ends at byte 20045\n"
+    stderr = "error: the input ended with the message unfinished at byte {cut}\n"
+    expected = if cut == 0 {
+      CommandResult { stdout }
+    } else {
+      CommandResult { stdout, stderr, exit_code: 1 }
+    }
+
+    // The first skips the track, the second just its video, and the third is satisfied at once.
+    for path in ["4", "2.2", "1:1.1"] {
+      expect run_command("each log.bin {path}") == expected
+      expect run_command("each - {path}", log) == expected
+    }
+  })
+}
+
+test "each reports a bad message as pick does, with offsets within it" with scenarios {
+  damaged = each<List<u8>>(
+    [0x04, 8, 0x01, 0x00],
+    [0x06, 1, 0x05, 0x00],
+    [0x09, 0xff, 0x3f, 0, 0, 0, 0, 0, 0, 0],  // No file could have this length.
+  )
+
+  scenarios.run(main, autostart: false, () => {
+    alone = run_command("pick - 1", damaged)
+    stdout = "1: field 1 is 7\nmessage 1 ends at byte 3\n{alone.stdout}"
+    expect run_command("each - 1", [0x04, 7, 0x00] + damaged)
+      == CommandResult { stdout, stderr: alone.stderr, exit_code: 1 }
+  })
+}
+
+test "each fails as pick does on an empty input or a bad path" with scenarios {
+  path = each("1", "3.x", "1:0")
+  scenarios.run(main, autostart: false, () => {
+    write_file("empty.bin", "")
+    result = run_command("each empty.bin {path}")
+    expect result.exit_code == 1 and result == run_command("pick empty.bin {path}")
+  })
+}

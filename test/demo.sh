@@ -1,5 +1,5 @@
 #!/bin/sh
-# Runs the built demo with limits, on input that it shouldn't read all of.
+# Runs the built demo with limits, on input that it shouldn't read all of, and on long logs.
 set -eu
 
 folder=$(mktemp -d)
@@ -25,3 +25,11 @@ test "$(grep -c '^2.1:1: field 1 is 1$' picked.txt)" = 50
 # It reads at most one chunk of 64 KB for each.
 skipped=$(tr -d , < picked.txt | sed -n 's/^skipped \([0-9]*\) of 50000301 bytes$/\1/p')
 test "$skipped" -ge $((50 * (1000002 - 65536)))
+
+# This log is a million copies of 04 07 00, so the chunks end at every place in a message.
+yes "$(printf '\004\007')" | head -c 3000000 | tr '\n' '\000' > log.bin
+seq 1000000 | awk '{ print "1:1: field 1 is 7\nmessage " $1 " ends at byte " 3 * $1 }' > expected.txt
+./demo each log.bin 1:1 > picked.txt
+cmp expected.txt picked.txt
+cat log.bin | ./demo each - 1:1 > picked.txt
+cmp expected.txt picked.txt
