@@ -15,8 +15,10 @@ fn Count.value_in(self, container: Int) -> Int {
 pub type Counts {
   matched: List<Count>,  // For each of the table's limits, how many fields its step has matched.
   used_up: List<Count>,  // For each depth, how many steps from there have reached their limits.
+  depths_counted: Size = 0,  // How much of `used_up` may have been written to.
   pub readonly latest: ProofOnly<Int> = proof_only(0),
-}
+} where depths_counted <= used_up.size
+  claim every depth, count in @used_up { depth < @depths_counted or count == Count {} }
   claim every count in @matched { count.container <= @latest }
   claim every count in @used_up { count.container <= @latest }
 
@@ -71,13 +73,15 @@ pub fn Counts.new(limits: Size, depths: Size) -> Counts {
   }
 }
 
-// Forgets every count, since another message's containers may start at the same offsets.
+// Forgets every count, since another message's containers may start at the same offsets. It
+// leaves alone the depths that weren't reached, so a large max_depth doesn't slow small messages.
 internal fn Counts.clear(edit self) {
   claim @are_zero_in(0) and @latest == 0
   claim @matched.size == old @matched.size and @used_up.size == old @used_up.size
 
   @matched.fill(Count {})
-  @used_up.fill(Count {})
+  @used_up[..@depths_counted].fill(Count {})
+  @depths_counted = 0
   @latest = proof_only(0)
 }
 
@@ -100,5 +104,6 @@ internal fn Counts.add(edit self, limit: Limit, container: Int, depth: Size) -> 
   used_up = @used_up[depth].value_in(container) + (if matched == limit.most { 1 } else { 0 })
   @matched[limit.index] = Count { container, value: matched }
   @used_up[depth] = Count { container, value: used_up }
+  @depths_counted = max(@depths_counted, depth + 1)
   used_up
 }
