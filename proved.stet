@@ -1,6 +1,6 @@
 // This file is only here for its proofs. It has no "pub module" line, so the package's users can't
 // import it.
-import ./nestpush { Decoder, Offset, Rejected, Step, Table }
+import ./nestpush { Decoder, Offset, Rejected, Request, Step, Table }
 import ./proofs/nesting
 import ./proofs/promises
 import ./proofs/reading
@@ -60,7 +60,8 @@ pub fn offers_nothing_wanted(edit decoder: Decoder, bytes: [u8]) {
   _ = decoder.push(bytes, _ => {})
 }
 
-// A caller's next move: to push or skim this many bytes, or to skip as many of them as it may.
+// A caller's next move within a message: to push or skim this many bytes, or to skip as many of
+// them as it may.
 pub type Call = push(Size) | skim(Size) | skip(Offset)
 
 // Once the decoder says that it's satisfied, nothing more comes out, whatever calls follow and
@@ -218,6 +219,76 @@ fn skim_next(edit decoder: Decoder, message: [u8], size: Size, whole: ProofOnly<
   _ = decoder.skim(rest[..size], _ => {})
 }
 
+// Whatever came before, each call on the next message gives the same values, offers and rejections
+// as on a new decoder. So does `finish`, except that it succeeds if there have been no bytes.
+pub fn reads_next_as_new(
+  edit decoder: Decoder,
+  table: Table,
+  max_depth: u32,
+  calls: [(Call, List<u8>)],
+) -> ProofOnly<Bool> {
+  proved require decoder.setup(false) == reader.Setup { paths: table.paths, max_depth }
+  claim result
+
+  decoder.next_message()
+  var fresh = Decoder.new(table, max_depth), has_had_bytes = false
+  for (call, input) in calls {
+    invariant are_in_step(decoder, fresh) and not fresh.is_between_messages()
+    invariant decoder.is_between_messages() == not has_had_bytes
+    invariant has_had_bytes or decoder.state() == reader.start(table.paths)
+
+    if answer(edit decoder, call, input) != answer(edit fresh, call, input) {
+      return proof_only(false)
+    }
+
+    if gives_bytes(call, input) { has_had_bytes = true }
+  }
+
+  proof_only(
+    decoder.state().events == fresh.state().events
+      and decoder.skippable() == fresh.skippable()
+      and decoder.is_satisfied() == fresh.is_satisfied()
+      and failure_of_finish(decoder) == if has_had_bytes { failure_of_finish(fresh) } else { none }
+  )
+}
+
+spec fn are_in_step(one: Decoder, other: Decoder) -> Bool {
+  one.setup(false) == other.setup(false) and one.state() == other.state()
+}
+
+fn gives_bytes(call: Call, input: [u8]) -> Bool {
+  call is :push(size) | :skim(size) and not input.first_items(size).is_empty()
+}
+
+type Answer = asked(Request) | rejected(Rejected) | skipped
+
+fn answer(edit decoder: Decoder, call: Call, input: [u8]) -> Answer {
+  proved require not decoder.is_between_messages()
+    or decoder.state() == reader.start(decoder.setup(false).paths)
+  claim decoder.is_between_messages()
+    == ((old decoder).is_between_messages() and not gives_bytes(call, input))
+
+  proof unfold read(decoder.setup(false), decoder.state(), [])
+  proof unfold read(decoder.setup(true), decoder.state(), [])
+  match call {
+    :push(size) => Answer.asked(decoder.push(input.first_items(size), _ => {})) catch e {
+      :rejected(e)
+    }
+    :skim(size) => Answer.asked(decoder.skim(input.first_items(size), _ => {})) catch e {
+      :rejected(e)
+    }
+    :skip(most) => {
+      decoder.skip(min(most, decoder.skippable()))
+      :skipped
+    }
+  }
+}
+
+fn failure_of_finish(decoder: Decoder) -> Rejected? {
+  decoder.finish() catch e { return e }
+  none
+}
+
 data Refused {}
 
 // No list of paths and no limit on depth can make the setting up of a decoder panic or hang. It can
@@ -255,6 +326,14 @@ pub fn use_any_call(edit decoder: Decoder, input: [u8], call: Call?) -> Int {
   }
 
   last_number
+}
+
+pub fn start_on_next(edit decoder: Decoder) {
+  claim never panics
+  claim terminates
+  claim never allocates
+
+  decoder.next_message()
 }
 
 // This visitor both changes something and may fail, so that the proofs cover those that do.
