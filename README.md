@@ -41,7 +41,8 @@ fn main() {
 | `skim(chunk, visit)` | The same, but it takes each offer itself as far as the chunk goes, and so doesn't see damage in what it jumps over. |
 | `skip(count)` | Honors a request, or a part of one. You may also ignore it and push the bytes. `skippable()` repeats the offer. |
 | `is_satisfied()` | Says whether nothing more could come out, so that you may stop reading. |
-| `finish()` | Fails unless the whole message was decoded. |
+| `next_message()` | Starts on the next message, and allocates nothing (below). |
+| `finish()` | Fails unless the whole of the current message was decoded, or there have been no bytes since `next_message`. |
 
 A bytes value comes out in pieces, one for each chunk that it's in. A wanted container comes out as `:begin`, all that it holds, and `:end`. A field's `parent` tells repeated containers apart. Values come out before the rest of the message has been checked, so wait for `finish` before you act on them for good.
 
@@ -104,6 +105,43 @@ stopped at byte 2021 of 6016
 - **Refusals.** Besides a `BadPath`, `compile_limited` can fail with a `BadLimit`. That's `:below_one(path)`, or `:conflict(path)` if a path begins with the same numbers as an earlier one and doesn't give those steps the same limits, or none where it has none.
 - **Memory.** If its table has any limits, a decoder takes 16 bytes more for each limited step and for each level, however large the limits are. Decoders that share a table count separately.
 
+## One message after another
+Between calls, `next_message` starts the decoder on the next message. It keeps its table and its `max_depth`, and reads on like a new one. Its position and offsets start at 0, every limit counts afresh, and being satisfied speaks of the new message alone. Push what's left of the chunk yourself.
+
+```stet
+import acme/nestpush { Decoder, Table }
+
+fn main() {
+  log: List<u8> = [0x04, 7, 0x00, 0x04, 8, 0x00]
+  var decoder = Decoder.new(Table.compile([[1]]))
+  for chunk in log.chunks(4) {
+    var rest = chunk
+    loop {
+      request = decoder.push(rest, field => if field.value is :integer(n) { Console.print("{n}") })
+      :done(used) = request else break
+      Console.print("a message of {decoder.position} bytes has ended")
+      decoder.next_message()
+      rest = rest[used..]
+    }
+  }
+
+  decoder.finish()  // This fails if the log ended inside a message.
+}
+```
+
+It prints:
+
+```text
+7
+a message of 3 bytes has ended
+8
+a message of 3 bytes has ended
+```
+
+- **Leaving a message early.** If you know where the next one begins, you may also call it partway through a message, or after a failure. Nothing comes out, so an open container gets no `:end`, and a bytes value no last piece.
+- **Finishing.** `finish` succeeds if there have been no bytes since `next_message`, and otherwise judges the current message. **It says nothing about a message that you've left,** so to be sure that one was whole, wait for its `:done`. A new decoder that has had no bytes fails as truncated at 0.
+- **Cost.** It clears a count for each limited step and for each level where something was counted, so a large `max_depth` doesn't slow it.
+
 ## The demo
 demo/main.stet reads from a file or a pipe. This sample is a sparse file, which takes a few kilobytes of disk.
 
@@ -122,6 +160,21 @@ A limit goes after a colon: `2.1:1` is the first 1 of every 2, and `2:10.1` is e
 
     1:1: field 1 has 14 of its 14 bytes: Otters at dawn
     stopped early: the rest is unchecked
+
+`each` takes the same arguments as `pick`, and reads every message of a log. It honors skips, and never stops early.
+
+    tmp/demo sample short.bin 1000000
+    cat short.bin short.bin > log.bin
+    tmp/demo each log.bin 3.1
+
+It prints:
+
+    3.1: field 1 is 86400
+    message 1 ends at byte 1000045
+    3.1: field 1 is 86400
+    message 2 ends at byte 2000090
+
+Those ends count from the start of the input, but a failure's offset is within its message. An empty input fails as truncated.
 
 ## The format
 A **varint** holds up to 64 bits in 1 to 9 bytes. Each leading 1 bit of its first byte stands for one more byte. After those and a 0 bit comes the number, highest bit first. So 5 is `05`, 300 is `81 2c`, and `ff` is followed by all 64 bits. A varint may be longer than it needs to be.
@@ -155,12 +208,14 @@ Proved, with or without limits, for any input, valid or damaged:
 - `push`, `skim`, `skip`, `is_satisfied` and `finish` do just what the plain reader does, however the message is cut into chunks. That covers which values come out and in what order, the ends that the headers gave, the size of each offer, and the reason and offset of each rejection.
 - A child that claims more bytes than any enclosing container has left is rejected at its header, and nothing of it comes out. That's for the headers that are read, and not those in a container that's skipped or skimmed over.
 - No skip passes over a wanted field. Whatever bytes an offer covers, nothing would come out if you pushed them.
-- Once the decoder is satisfied, nothing more comes out, whatever calls follow and whatever bytes they're given.
+- Once the decoder is satisfied, nothing more comes out, whatever calls follow and whatever bytes they're given, until `next_message`.
 - None of those five calls panics, loops forever or allocates, unless your `visit` does or you skip more than was offered.
+- Whatever came before `next_message`, any series of `push`, `skim` and `skip` then gives the same values, offers and rejections as on a new decoder, and `is_satisfied` agrees too. `finish` succeeds if they gave it no bytes, and otherwise does as that decoder's would.
+- `next_message` never panics, loops forever or allocates.
 
 Proved, for a valid message, which is one that the plain reader accepts:
 - Any mix of `push`, `skim` and whole or partial skips accepts it, and gives the same values as feeding every byte.
-- If it's cut short, `finish` fails, even after a skip past the cut.
+- If it's cut short, `finish` fails, even after a skip past the cut. After `next_message`, that takes at least one of its bytes, since the log may end before it.
 
 Proved of `Table.compile` and `Table.compile_limited`:
 - They accept exactly the lists with no empty path, repeated path, number out of range, limit below 1 or conflict of limits.
@@ -178,7 +233,7 @@ Only tested, mostly by comparing the decoder with a second model (tests/model.te
 - No piece of a bytes value is empty, unless the whole value is.
 - After `visit` has failed, later calls fail with `:interrupted`.
 - A `BadPath` or a `BadLimit` names the right path and reason.
-- The writer, the demo and the example of limits. Of the writer, it's only proved that its guards can't fail.
+- The writer, the demo, and the examples of limits and of one message after another. Of the writer, it's only proved that its guards can't fail.
 - Adding the package reports no unproved guard or loop, and a program that uses it can be released, even if it says `must only panic explicitly` and `must terminate` (test/importer.sh).
 
 Checked at run time: `skip` panics if it's given more than was offered.

@@ -80,20 +80,23 @@ fn main() {
 
   var limited = Decoder.new(Table.compile_limited([[Step { number: 2, limit: 1 }]]))
   _ = limited.push([0x08, 5, 0x08, 6], field => numbers.push(field.number))
+  limited.next_message()
+  _ = limited.push([0x08, 7, 0x08, 8], field => numbers.push(field.number))
   if limited.is_satisfied() { Console.print("{numbers}") }
 }
 END
 
 stet release > released.txt 2>&1 || { cat released.txt; exit 1; }
-test "$(out/main)" = "[1, 4, 0, 2]"
+test "$(out/main)" = "[1, 4, 0, 2, 2]"
 
-# README.md's example of limits prints what it's said to.
+# README.md's examples print what they're said to.
 block() {
-  sed -n '/^## Limits/,/^## The demo/p' "$package/README.md" \
-    | sed -n '/^```'"$1"'$/,/^```$/p' | sed '1d;$d'
+  sed -n "/^## $1/,/^## /p" "$package/README.md" | sed -n '/^```'"$2"'$/,/^```$/p' | sed '1d;$d'
 }
 
-block stet > src/main.stet
-block text > expected.txt
-stet run > printed.txt
-diff expected.txt printed.txt
+for section in "Limits" "One message after another"; do
+  block "$section" stet > src/main.stet
+  block "$section" text > expected.txt
+  stet run > printed.txt
+  diff expected.txt printed.txt
+done
