@@ -88,10 +88,6 @@ pub fn PartialHeader.add(edit self, input: [u8]) -> (Header, HeaderSize)? {
   available = before + added.size
   @buffer[before..available].copy_from(added)
   header = read_header(@buffer, 0)
-  proof {
-    headers.header_of_start(@buffer, available)
-    headers.header_of_start(joined, available)
-  }
 
   is_whole = header.size <= available
   @size = if is_whole { 0 } else { available }
@@ -132,6 +128,8 @@ proof fn shifts_give_value(input: [u8], at: Size, size: Int) {
     == headers.varint_value(input[at..at + size])
 
   word = input.load_be64(at)
+
+  // The word is the varint's bytes, and then those that the shift drops.
   big_endian_join(input[at..at + size], input[at + size..at + 8])
   prove word == big_endian(input[at..at + 8])
   prove word >> (64 - 8 * size) == big_endian(input[at..at + size])

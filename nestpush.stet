@@ -439,7 +439,7 @@ inline fn Decoder.decode<E>(
 
   var at: Size = 0
   loop {
-    invariant at <= chunk.size
+    invariant at <= chunk.size  // This stands alone so that an importer's build can use it.
     invariant @is_inside(chunk, at) and @position == old @position
     invariant @outlook(is_skimming, chunk, at) == expected
     decreases (chunk.size - at, @depth)
@@ -458,7 +458,6 @@ inline fn Decoder.decode<E>(
         spec closed = @state_at(at).closed()
         prove reader.read(@setup(is_skimming), closed, chunk[at..]) == expected
         @close(visit)
-        prove @state_at(at) == closed
       }
       :closed => {
         @position += at
@@ -564,7 +563,6 @@ inline fn Decoder.read_fields<E>(
     invariant at <= chunk.size  // This stands alone so that an importer's build can use it.
     invariant @is_inside(chunk, at) and at >= old at
     invariant @outlook(is_skimming, chunk, at) == expected
-    invariant @depth == old @depth and @position == base and identical(@table, old @table)
     invariant @stack.size == old @stack.size
       and @stack[@depth].shape is not :raw
       and @stack[@depth].end == base + end
@@ -596,7 +594,6 @@ inline fn Decoder.read_fields<E>(
       joined
     } else {
       if chunk.size >= end { @reject(:overrun, offset) }
-      prove @is_after(:starved, chunk, at) and @state_at(chunk.size) == expected
       return :starved
     }
 
@@ -611,7 +608,6 @@ inline fn Decoder.read_fields<E>(
     if number == 0 {
       if header.tag != format.end_marker { @reject(:bad_tag, offset) }
       if @stack[@depth].shape is :counted { @reject(:stray_end, offset) }
-      prove @outlook_after(:closed, is_skimming, chunk, at) == expected
       return :closed
     }
 
@@ -679,7 +675,6 @@ inline fn Decoder.read_fields<E>(
 
   proof reading.stops_at_end(@setup(is_skimming), @state_at(at), chunk[at..])
   if @stack[@depth].shape is :marked { @reject(:unclosed, base + at) }
-  prove @outlook_after(:closed, is_skimming, chunk, at) == expected
   :closed
 }
 

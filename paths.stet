@@ -160,10 +160,6 @@ pub proof fn node_has_limits(table: Table, id: NodeId, place: [Int]) {
   claim limits.are_steps_from(table.paths, place, found.steps)
     and found.step_count == found.steps.size
   claim is_node_for(table, found.unlisted, place + [0])
-
-  prove stands_for(table.nodes.value, table.paths, id, place)
-  prove has_right_limits(table.nodes.value, table.paths, id)
-  wanted.stays_off_paths(table.paths, place, 0)
 }
 
 pub proof fn limits_are_apart(table: Table, one: NodeId, other: NodeId) {
@@ -177,8 +173,6 @@ pub proof fn limits_are_apart(table: Table, one: NodeId, other: NodeId) {
 pub proof fn limit_has_one_place(table: Table, id: NodeId, place: [Int], other: [Int]) {
   require is_node_for(table, id, place) and is_node_for(table, id, other)
   claim table.nodes.value[id].limit is none or place == other
-
-  node_has_limits(table, id, place)
 }
 
 // Each path lists field numbers from the outside in. A path to a container asks for all it holds.

@@ -35,7 +35,6 @@ pub fn rejects_overrun(edit decoder: Decoder, chunk: [u8], at: Size, is_skimming
     nesting.reading_stays_nested(setup, first, chunk[..at])
     if reading.expects_header(state) {
       reading.reads_in_turn(setup, first, chunk[..at], [])
-      prove read(setup, state, []) == state
       promises.overrun_is_rejected(setup, state, chunk[at..], state.open.size - 1)
     }
   }
@@ -71,6 +70,7 @@ pub fn gives_nothing_once_satisfied(edit decoder: Decoder, calls: [(Call, List<u
 
   if not decoder.is_satisfied() { return }
   for (call, input) in calls {
+    // A rejection ends being satisfied, but what's open stays spent.
     invariant reader.are_spent_from(decoder.state().open, 0)
     invariant decoder.state().events == (old decoder).state().events
 
@@ -268,8 +268,6 @@ fn answer(edit decoder: Decoder, call: Call, input: [u8]) -> Answer {
   claim decoder.is_between_messages()
     == ((old decoder).is_between_messages() and not gives_bytes(call, input))
 
-  proof unfold read(decoder.setup(false), decoder.state(), [])
-  proof unfold read(decoder.setup(true), decoder.state(), [])
   match call {
     :push(size) => Answer.asked(decoder.push(input.first_items(size), _ => {})) catch e {
       :rejected(e)

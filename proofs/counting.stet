@@ -69,10 +69,12 @@ proof fn steps_are_apart(
     one.place.size == other.place.size and first == second
   }
 
-  child = paths.node(table, one.node).child(first)
-  other_child = paths.node(table, other.node).child(second)
   paths.child_is_for_field(table, one.node, one.place, first)
   paths.child_is_for_field(table, other.node, other.place, second)
+
+  // A limit's index belongs to one node, and that node to one place.
+  child = paths.node(table, one.node).child(first)
+  other_child = paths.node(table, other.node).child(second)
   paths.limits_are_apart(table, child, other_child)
   if child == other_child {
     paths.limit_has_one_place(table, child, one.place + [first], other.place + [second])
@@ -94,10 +96,8 @@ pub proof fn stay_right_inside(
   claim are_right(table, after, Container { ..inner, counted: inner.counted + [number] })
 
   node = paths.node(table, inner.node)
-  paths.child_is_for_field(table, inner.node, inner.place, number)
   paths.node_has_limits(table, inner.node, inner.place)
   paths.node_has_limits(table, node.child(number), inner.place + [number])
-  prove node.steps.count_of(number) == 1
   limits.counting_uses_up_one(table.paths, inner.place, inner.counted, node.steps, number)
   prove every other: FieldNumber {
     if limit_on(table, inner.node, other) is some(found) {
@@ -130,6 +130,5 @@ pub proof fn stay_right_outside(
     }
   } by {
     steps_are_apart(table, inner, number, outer, other)
-    tell_of_step(table, before, outer, other)
   }
 }

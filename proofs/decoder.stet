@@ -40,10 +40,11 @@ proof fn message_starts_right(table: Table, tally: Counts) {
   claim agrees(table, message_frame(table), message)
   claim counting.are_right(table, tally, container_of(message_frame(table), message))
 
-  prove paths.is_node_for(table, paths.root, [])
   paths.node_has_limits(table, paths.root, [])
   limits.none_start_used_up(table.paths, [], paths.node(table, paths.root).steps)
   limits.spent_when_all_are_used_up(table.paths, [], [], paths.node(table, paths.root).steps)
+
+  // The message's counts are right for the same reason as any new container's.
   counting.start_right(table, tally, container_of(message_frame(table), message))
 }
 
@@ -52,7 +53,6 @@ proof fn skip_depth_is_right(decoder: Decoder, index: Int) {
   decreases index
   claim decoder.stack[index].skip_depth == reader.skip_depth(decoder.open_fields[..index + 1])
 
-  unfold reader.skip_depth(decoder.open_fields[..index + 1])
   if index > 0 { skip_depth_is_right(decoder, index - 1) }
 }
 
@@ -202,7 +202,6 @@ proof fn small_field_is_passed(
   paths.child_is_for_field(decoder.table, decoder.stack[decoder.depth].node, place, chunk[at] / 4)
   offer_is_right(decoder)
   limits.irrelevant_is_spent(setup.paths, place + [chunk[at] / 4])
-  prove wanted.limit_of(setup.paths, place + [chunk[at] / 4]) is none
   prove reader.counting(setup.paths, decoder.open_fields, chunk[at] / 4) == decoder.open_fields
   headers.short_header(chunk[at..])
   reading.reads_header(setup, decoder.state_at(at), chunk[at..])
@@ -266,11 +265,9 @@ proof fn step_is_known(decoder: Decoder, named: NodeId, number: FieldNumber) {
   claim inner.would_count(table.paths, number)
     or reader.counting(table.paths, decoder.open_fields, number) == decoder.open_fields
 
-  paths.child_is_for_field(table, frame.node, inner.place, number)
   paths.node_has_limits(table, frame.node, inner.place)
   paths.node_has_limits(table, named, inner.place + [number])
   counting.tell_of_step(table, decoder.counts, container_of(frame, inner), number)
-  unfold reader.counting(table.paths, decoder.open_fields, number)
 }
 
 // Once `Counts.add` has counted a field, the counts are right again, and tell if its frame is
@@ -304,15 +301,10 @@ proof fn field_is_counted(
     counting.are_right(table, after, container_of(decoder.stack[index], decoder.open_fields[index]))
   }
 
-  paths.child_is_for_field(table, inner.node, inner.place, number)
   paths.node_has_limits(table, inner.node, inner.place)
   paths.node_has_limits(table, node.child(number), inner.place + [number])
-  counting.tell_of_step(table, decoder.counts, inner, number)
   counting.stay_right_inside(table, decoder.counts, after, inner, number, limit)
-  counting.tell_of_step(table, after, counting.Container { ..inner, counted }, number)
   limits.spent_when_all_are_used_up(table.paths, inner.place, counted, node.steps)
-  limits.spent_holds_nothing(table.paths, inner.place, inner.counted, number)
-  unfold reader.counting(table.paths, decoder.open_fields, number)
   prove every index in 0..depth {
     counting.are_right(table, after, container_of(decoder.stack[index], decoder.open_fields[index]))
   } by {

@@ -25,27 +25,17 @@ pub proof fn step_is_valid(paths: [List<Step>], place: [Int], number: Int) {
   claim if wanted.is_on_a_path(paths, place + [number]) {
     number >= 1 and (wanted.limit_of(paths, place + [number]) else 1) >= 1
   }
-
-  if paths.find_where(path => (place + [number]).is_prefix_of(wanted.numbers(path)))
-      is some(index) {
-    prove wanted.is_valid(paths, index)
-    prove wanted.is_valid_step(paths, paths[index], place.size)
-    prove wanted.numbers(paths[index])[..place.size + 1] == place + [number]
-  }
 }
 
 pub proof fn none_start_used_up(paths: [List<Step>], place: [Int], steps: [Int]) {
   require wanted.are_valid(paths)
   claim used_up_count(paths, place, [], steps) == 0
-
-  prove every number in steps { not wanted.is_used_up(paths, place, [], number) } by {
-    step_is_valid(paths, place, number)
-  }
 }
 
 pub proof fn irrelevant_is_spent(paths: [List<Step>], place: [Int]) {
   claim not wanted.is_irrelevant(paths, place) or wanted.is_spent(paths, place, [])
 
+  // No field inside it can lead back to a path.
   if wanted.is_irrelevant(paths, place) {
     prove every number: Int {
       wanted.is_irrelevant(paths, wanted.next_place(paths, place, [], number))
@@ -64,13 +54,10 @@ pub proof fn starts_spent_if_irrelevant(paths: [List<Step>], place: [Int]) {
   require wanted.are_valid(paths) and not place.is_empty()
   claim wanted.is_spent(paths, place, []) == wanted.is_irrelevant(paths, place)
 
-  irrelevant_is_spent(paths, place)
   if wanted.path_of(paths, place) is none
       and paths.find_where(path => place.is_prefix_of(wanted.numbers(path))) is some(index) {
     numbers = wanted.numbers(paths[index])
-    prove place.size < numbers.size
     next = numbers[place.size]
-    prove (place + [next]).is_prefix_of(numbers)
     step_is_valid(paths, place, next)
     prove not wanted.is_irrelevant(paths, wanted.next_place(paths, place, [], next))
   }
@@ -93,23 +80,7 @@ pub proof fn spent_when_all_are_used_up(
     }
   } else if wanted.path_of(paths, place) is none {
     step_is_valid(paths, place, 0)
-    wanted.stays_off_paths(paths, place, 0)
-    prove every number: Int {
-      wanted.is_irrelevant(paths, wanted.next_place(paths, place, counted, number))
-        or ((any step in steps { step == number })
-          and not wanted.is_used_up(paths, place, counted, number))
-    } by {
-      wanted.stays_off_paths(paths, place, number)
-      prove steps.count_of(number) > 0 or not wanted.is_on_a_path(paths, place + [number])
-    }
   }
-
-  all_are_counted(paths, place, counted, steps)
-}
-
-proof fn all_are_counted(paths: [List<Step>], place: [Int], counted: [Int], steps: [Int]) {
-  claim (used_up_count(paths, place, counted, steps) == steps.size)
-    == every number in steps { wanted.is_used_up(paths, place, counted, number) }
 }
 
 pub proof fn counting_uses_up_one(

@@ -29,8 +29,6 @@ spec fn can_hold(outer: Open, inner: Open) -> Bool {
 pub proof fn counting_stays_nested(paths: [List<Step>], open: [Open], number: Int) {
   require are_nested(paths, open) and not open.is_empty() and open[open.size - 1].shape is not :raw
   claim are_nested(paths, reader.counting(paths, open, number))
-
-  unfold reader.counting(paths, open, number)
 }
 
 pub proof fn opening_stays_nested(setup: Setup, state: State, header: Header, offset: Int) {
@@ -55,7 +53,6 @@ pub proof fn byte_stays_nested(setup: Setup, state: State, byte: u8) {
 
   if state.inner().shape is not :raw and headers.header(state.held + [byte]) is some(header) {
     after = State { ..state, position: state.position + 1, held: [] }
-    counting_stays_nested(setup.paths, state.open, header.tag / 4)
     opening_stays_nested(setup, after, header, state.position - state.held.size)
   }
 }
@@ -69,6 +66,7 @@ pub proof fn reading_stays_nested(setup: Setup, state: State, bytes: [u8]) {
   if state.position >= state.inner().end {
     reading_stays_nested(setup, state.closed(), bytes)
   } else {
+    // Taking an offer only drops inner fields, so those that are left are still nested.
     skimming_stays_nested(setup.paths, state)
     ready = if setup.is_skimming { state.skimmed() } else { state }
     if bytes.is_empty() { return }

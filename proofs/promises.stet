@@ -50,7 +50,6 @@ pub proof fn skip_changes_nothing(setup: Setup, state: State, rest: [u8], size: 
     depth = reader.skip_depth(state.open)
     giving_up_changes_nothing(setup, state, rest, depth)
     reading.reads_raw(setup, state.given_up(depth), rest, min(size, rest.size))
-    prove size <= rest.size
     moved = State { ..state.skimmed(), position: state.position + size }
     reading.catching_up_changes_nothing(setup, moved, rest[size..])
   }
@@ -73,15 +72,12 @@ pub proof fn skim_changes_nothing(setup: Setup, state: State, chunk: [u8], rest:
     }
   } else {
     ready = state.skimmed()
-    nesting.skimming_stays_nested(setup.paths, state)
     if state.offer() > 0 {
       giving_up_changes_nothing(setup, state, chunk + rest, reader.skip_depth(state.open))
     }
 
     if chunk.is_empty() { return }
     next = reader.read_byte(setup, ready, chunk[0])
-    prove reader.read_byte(skimming, ready, chunk[0]) == next
-    prove read(setup, ready, chunk + rest) == read(setup, next, chunk[1..] + rest)
     nesting.byte_stays_nested(setup, ready, chunk[0])
     skim_changes_nothing(setup, next, chunk[1..], rest)
   }
@@ -101,8 +97,6 @@ pub proof fn stays_spent(setup: Setup, state: State, bytes: [u8]) {
     stays_spent(setup, state.closed(), bytes)
   } else {
     ready = if setup.is_skimming { state.skimmed() } else { state }
-    nesting.skimming_stays_nested(setup.paths, state)
-    prove reader.are_spent_from(ready.open, 0)
     if bytes.is_empty() { return }
     byte_stays_inside(setup, ready, bytes[0], 0)
     stays_spent(setup, reader.read_byte(setup, ready, bytes[0]), bytes[1..])

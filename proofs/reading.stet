@@ -11,6 +11,7 @@ pub spec fn is_ready(setup: Setup, state: State) -> Bool {
 pub proof fn skimming_twice_is_once(state: State) {
   claim state.skimmed().skimmed() == state.skimmed()
 
+  // The field that was given up is still the outermost one that may be skipped.
   if state.offer() > 0 {
     depth = reader.skip_depth(state.open)
     again = reader.skip_depth(state.skimmed().open)

@@ -84,9 +84,6 @@ proof fn step_of_path(paths: [List<Step>], index: Int, at: Int) {
   claim wanted.is_on_a_path(paths[..index], place) or step.limit == wanted.limit_of(paths, place)
   claim not wanted.is_valid(paths, index) or wanted.is_valid_step(paths, paths[index], at)
   claim wanted.have_a_limit(paths) or (step.limit is none and wanted.limit_of(paths, place) is none)
-
-  prove place == wanted.numbers(paths[index])[..at + 1]
-  prove place.is_prefix_of(wanted.numbers(paths[index]))
 }
 
 proof fn children_are_steps(drafts: [Draft], paths: [List<Step>], index: Int) {
@@ -115,13 +112,10 @@ proof fn node_is_limited(nodes: [Node], drafts: [Draft], paths: [List<Step>], id
 
   first_leaf = root + drafts.size
   if id >= first_leaf {
-    prove is_leaf(nodes[id], id - first_leaf, id)
+    prove is_leaf(nodes[id], id - first_leaf, id)  // A leaf has no limit and no steps.
   } else if id >= root {
     draft = drafts[id - root]
-    prove is_made_from(nodes[id], draft, paths, first_leaf)
     children_are_steps(drafts, paths, id - root)
     limits.step_is_valid(paths, draft.place, 0)
-    wanted.stays_off_paths(paths, draft.place, 0)
-    prove stands_for(nodes, paths, nodes[id].unlisted, draft.place + [0])
   }
 }
