@@ -104,6 +104,6 @@ internal fn Counts.add(edit self, limit: Limit, container: Int, depth: Size) -> 
   used_up = @used_up[depth].value_in(container) + (if matched == limit.most { 1 } else { 0 })
   @matched[limit.index] = Count { container, value: matched }
   @used_up[depth] = Count { container, value: used_up }
-  @depths_counted = max(@depths_counted, depth + 1)
+  if depth >= @depths_counted { @depths_counted = depth + 1 }
   used_up
 }
