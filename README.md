@@ -202,29 +202,28 @@ bench/main.stet times messages that are dense with small fields, which is the sl
 | Counted records, all wanted | 0.4 GB/s | 0.5 GB/s |
 
 ## What's proved, and what's only tested
-rules/ defines the format, what a list of paths asks for, and a plain reader that takes one byte at a time. The proofs are against those definitions. proved.stet states the promises, and proofs/ has the steps.
+rules/ defines the format, what a list of paths asks for, and a plain reader that takes one byte at a time. The proofs compare the decoder with those definitions, which are themselves only tested. proved.stet states the promises, and proofs/ has the steps.
 
 Proved, with or without limits, for any input, valid or damaged:
-- `push`, `skim`, `skip`, `is_satisfied` and `finish` do just what the plain reader does, however the message is cut into chunks. That covers which values come out and in what order, the ends that the headers gave, the size of each offer, and the reason and offset of each rejection.
+- `push`, `skim`, `skip`, `is_satisfied` and `finish` do just what the plain reader does, however the message is cut into chunks. That covers which values come out and in what order, where each field and the message end, the size of each offer, and the reason and offset of each rejection.
 - A child that claims more bytes than any enclosing container has left is rejected at its header, and nothing of it comes out. That's for the headers that are read, and not those in a container that's skipped or skimmed over.
 - No skip passes over a wanted field. Whatever bytes an offer covers, nothing would come out if you pushed them.
 - Once the decoder is satisfied, nothing more comes out, whatever calls follow and whatever bytes they're given, until `next_message`.
-- None of those five calls panics, loops forever or allocates, unless your `visit` does or you skip more than was offered.
-- Whatever came before `next_message`, any series of `push`, `skim` and `skip` then gives the same values, offers and rejections as on a new decoder, and `is_satisfied` agrees too. `finish` succeeds if they gave it no bytes, and otherwise does as that decoder's would.
-- `next_message` never panics, loops forever or allocates.
+- Whatever came before `next_message`, the decoder then gives the same values, offers, rejections and other answers as a new one. The one difference is that `finish` succeeds if there have been no bytes since.
+- Once you have a decoder, none of these calls panics, loops forever or allocates, unless your `visit` does or you skip more than was offered.
 
 Proved, for a valid message, which is one that the plain reader accepts:
 - Any mix of `push`, `skim` and whole or partial skips accepts it, and gives the same values as feeding every byte.
-- If it's cut short, `finish` fails, even after a skip past the cut. After `next_message`, that takes at least one of its bytes, since the log may end before it.
+- If the input ends partway through it, `finish` fails, even after a skip past the cut, unless you call `next_message` first. This doesn't cover a cut that other bytes follow, such as zeros or the next message of a log. Those can read as the rest of it, so `04 07` and then `04 08 00` pass as one message.
 
 Proved of `Table.compile` and `Table.compile_limited`:
 - They accept exactly the lists with no empty path, repeated path, number out of range, limit below 1 or conflict of limits.
 - They never panic or hang. So the one call of `panic` that `stet add` mentions is never reached.
-- The table gives each field the longest path that it's at or inside, and each step its limit. It rules a container out exactly when that isn't wanted and no path goes through it.
+- The table gives each field the longest path that it's at or inside, and each step its limit. It marks a container as holding nothing wanted exactly when no path leads to it, into it or to a container around it.
 
 Where the proofs stop:
-- They're about a record of what's passed to `visit`, which one two-line function (`deliver`) keeps. That it really calls `visit` with each field that it records is only tested.
-- They're checked for the `visit` functions in this repository, which include ones that change things, print and fail. Your build doesn't check them again for yours.
+- In the proofs, a value "comes out" when a two-line function (`deliver`) records it. That your `visit` is called with exactly the recorded values is only tested.
+- They're checked for the `visit` functions in this repository, which include ones that change things, print and fail. A plain build doesn't check them again for yours.
 - They say nothing about the values that came out of a call whose `visit` failed, or about how long a call takes.
 - They assume that there's memory for the table, the stack and the counts. If there isn't, compiling or `Decoder.new` ends the program.
 
