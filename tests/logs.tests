@@ -65,6 +65,56 @@ test "a log may end once the next message is started, however the last was left"
   run.decoder.finish()
 }
 
+test "finishing fails after a message that was cut short has been left" {
+  var run = start("1")
+  expect run.push(hex("04 07 00")) == :done(3)
+  run.decoder.next_message()
+  expect run.push(hex("05 05 61 62")) == :more
+  run.decoder.next_message()
+  expect run.decoder.finish() fails Rejected { reason: :truncated, offset: 4 }
+  run.decoder.next_message()
+  expect run.push([]) == :more
+  run.decoder.skip(0)
+  expect run.decoder.position == 0
+  expect run.decoder.finish() fails Rejected { reason: :truncated, offset: 4 }
+}
+
+test "a skip past the input's end fails finishing, until another message has bytes" {
+  var run = start("1")
+  expect run.push(hex("09 64")) == :skip(100)
+  run.decoder.skip(100)
+  run.decoder.next_message()
+  expect run.decoder.finish() fails Rejected { reason: :truncated, offset: 102 }
+  expect run.push(hex("04")) == :more
+  expect run.decoder.finish() fails Rejected { reason: :truncated, offset: 1 }
+  expect run.push(hex("08 00")) == :done(2) and values(run) == [:integer(8)]
+  run.decoder.finish()
+}
+
+test "a rejection fails finishing, until another message has bytes" {
+  var run = start("2")
+  expect run.push(hex("06 01 05")) fails Rejected { reason: :overrun, offset: 2 }
+  run.decoder.next_message()
+  expect run.decoder.finish() fails Rejected { reason: :overrun, offset: 2 }
+  expect run.push([]) == :more
+  expect run.push(hex("08 07 00")) == :done(3) and values(run) == [:integer(7)]
+  run.decoder.next_message()
+  run.decoder.next_message()
+  run.decoder.finish()
+}
+
+test "finishing fails if no message had bytes, or the last one was interrupted" {
+  var run = start("1")
+  run.decoder.next_message()
+  expect run.decoder.finish() fails Rejected { reason: :truncated, offset: 0 }
+  expect run.push(hex("00")) == :done(1)
+  run.decoder.next_message()
+  run.decoder.finish()
+  expect run.decoder.push(hex("04 07 00"), _ => fail Full {}) fails Full {}
+  run.decoder.next_message()
+  expect run.decoder.finish() fails Rejected { reason: :interrupted, offset: 0 }
+}
+
 test "once the next message has had a byte, finishing judges it" {
   (bytes, rejected) = each<(Text, Rejected)>(
     ("04", Rejected { reason: :truncated, offset: 1 }),
