@@ -220,7 +220,8 @@ fn skim_next(edit decoder: Decoder, message: [u8], size: Size, whole: ProofOnly<
 }
 
 // Whatever came before, each call on the next message gives the same values, offers and rejections
-// as on a new decoder. So does `finish`, except that it succeeds if there have been no bytes.
+// as on a new decoder. So does `finish` once there have been bytes, and until then it answers as it
+// did before `next_message`.
 pub fn reads_next_as_new(
   edit decoder: Decoder,
   table: Table,
@@ -230,12 +231,14 @@ pub fn reads_next_as_new(
   proved require decoder.setup(false) == reader.Setup { paths: table.paths, max_depth }
   claim result
 
+  before = failure_of_finish(decoder)
   decoder.next_message()
   var fresh = Decoder.new(table, max_depth), has_had_bytes = false
   for (call, input) in calls {
     invariant are_in_step(decoder, fresh) and not fresh.is_between_messages()
     invariant decoder.is_between_messages() == not has_had_bytes
     invariant has_had_bytes or decoder.state() == reader.start(table.paths)
+    invariant has_had_bytes or failure_of_finish(decoder) == before
 
     if answer(edit decoder, call, input) != answer(edit fresh, call, input) {
       return proof_only(false)
@@ -248,8 +251,36 @@ pub fn reads_next_as_new(
     decoder.state().events == fresh.state().events
       and decoder.skippable() == fresh.skippable()
       and decoder.is_satisfied() == fresh.is_satisfied()
-      and failure_of_finish(decoder) == if has_had_bytes { failure_of_finish(fresh) } else { none }
+      and failure_of_finish(decoder)
+        == if has_had_bytes { failure_of_finish(fresh) } else { before }
   )
+}
+
+// If `finish` would fail, it still does after any calls that give no bytes. With no call, this
+// starts on the next message.
+pub fn needs_bytes_to_finish(edit decoder: Decoder, calls: [Call?]) {
+  claim if failure_of_finish(old decoder) is not none { failure_of_finish(decoder) is not none }
+
+  if failure_of_finish(decoder) is none { return }
+  for call in calls {
+    invariant failure_of_finish(decoder) is not none
+
+    call_with_no_bytes(edit decoder, call) catch _ {}
+  }
+}
+
+fn call_with_no_bytes(edit decoder: Decoder, call: Call?) {
+  proved require failure_of_finish(decoder) is not none
+  claim failure_of_finish(decoder) is not none
+
+  proof reading.needs_a_byte_to_end(decoder.setup(false), decoder.state())
+  proof reading.needs_a_byte_to_end(decoder.setup(true), decoder.state())
+  match call {
+    some(:push(_)) => _ = decoder.push([], _ => {})
+    some(:skim(_)) => _ = decoder.skim([], _ => {})
+    some(:skip(most)) => decoder.skip(min(most, decoder.skippable()))
+    none => decoder.next_message()
+  }
 }
 
 spec fn are_in_step(one: Decoder, other: Decoder) -> Bool {

@@ -55,14 +55,20 @@ test "the greatest depth is kept" {
   expect run.push(hex("07 07")) fails Rejected { reason: :too_deep, offset: 1 }
 }
 
-test "a log may end once the next message is started, however the last was left" {
+fn failure_of_finish(decoder: Decoder) -> Rejected? {
+  decoder.finish() catch e { return e }
+  none
+}
+
+test "until more bytes come, finishing answers as it did before the last message was left" {
   var run = start("1")
   _ = run.push(hex(each("", "04 07 00", "04", "07 05 02 61", "09 64", "01"))) catch _ { :more }
+  before = failure_of_finish(run.decoder)
   for _ in 0..each(1, 2) { run.decoder.next_message() }
-  run.decoder.finish()
+  expect failure_of_finish(run.decoder) == before
   expect run.push([]) == :more and run.skim([]) == :more
   run.decoder.skip(0)
-  run.decoder.finish()
+  expect failure_of_finish(run.decoder) == before
 }
 
 test "finishing fails after a message that was cut short has been left" {
@@ -177,12 +183,13 @@ test "whatever came before, the next message reads as in a new decoder and the m
       message = any_message(edit rng)
       earlier = if rng.below(2) == 0 { message } else { any_message(edit rng) }
       read_some(edit run.decoder, earlier, edit rng) catch _ {}
+      before = failure_of_finish(run.decoder)
       run.decoder.next_message()
       run = Run { decoder: run.decoder }
 
       var fresh = Run.limited(paths, u32(max_depth)), same_rng = copy rng
       expect run.decoder.is_satisfied() == fresh.decoder.is_satisfied()
-      run.decoder.finish()
+      expect failure_of_finish(run.decoder) == before
       if message.is_empty() { continue }  // That's the log's end, and not a message.
 
       outcome = run.feed(message, habit, 12, edit rng)
@@ -192,5 +199,31 @@ test "whatever came before, the next message reads as in a new decoder and the m
       expect outcome == model.read(message, paths, options).outcome
       run.decoder.next_message()
     }
+  }
+}
+
+test "a log that's read by an index finishes just if it ends where a message does" (seed: Int) {
+  var rng = random.new(seed), log = List<u8>(), index = List<model.Span>()
+  for _ in 0..3 {
+    start_at = log.size
+    log.extend(samples.message(edit rng))
+    index.push(model.Span { start: start_at, end: log.size })
+  }
+
+  for cut in List.filled_by(20, _ => rng.below(log.size)) + index.map(span => span.end) {
+    var decoder = Run.limited(samples.paths(edit rng)).decoder
+    for span in index {
+      // The index is trusted, so a skip may pass the cut, and the messages after it get no bytes.
+      loop {
+        at = span.start + decoder.position
+        chunk = log[min(at, cut)..min(span.end, cut)].first_items(1 + rng.below(12))
+        if decoder.push(chunk, _ => {}) is :skip(size) { decoder.skip(rng.below(size + 1)) }
+        if chunk.is_empty() { break }
+      }
+
+      decoder.next_message()
+    }
+
+    expect (failure_of_finish(decoder) is none) == index.any(span => span.end == cut)
   }
 }
