@@ -1,8 +1,7 @@
 # Notes
 
 ## Open questions about the spec
-- **Does `finish` succeed right after `next_message`, even if the message before was unfinished or rejected, or there was none?** We take it that it does, since the caller chose to leave that message, and `finish` no longer speaks of it. So rule 5 is about the current message, and `04`, `next_message`, `finish` succeeds. The alternative is to fail unless the last message that had any bytes was whole.
-- **Is an empty input a good log for the demo's `each`?** We take it that it isn't, since a new decoder that has had no bytes fails. So it's truncated at 0, as with `pick`. The alternative is to print nothing and exit with 0.
+None.
 
 ## Rules that must always hold
 1. A child that claims more bytes than any enclosing container has left is rejected at its header, before any of its contents is needed or comes out.
@@ -16,6 +15,7 @@
 9. Whatever came before, the next message gives the same values, offers and rejections as it would when pushed or skimmed into a new decoder.
 10. Starting on the next message allocates nothing, and nothing comes out.
 11. Programs that read one message compile unchanged, with the same answers and speed.
+12. If the last message that had any bytes was cut short or rejected, `finish` never succeeds, whatever calls I make that give no bytes.
 
 ## Other rules that a user would notice
 - A path that's empty, is listed twice or has a number outside the format's range is refused.
@@ -26,10 +26,10 @@
 - No byte is kept back for a marked container's end marker. A child that leaves no room for one comes out or is offered as a skip, and the message is rejected after it as `:unclosed`, as in `06 05 07 05 02 68 69 00`.
 - Unwanted bytes fields are offered as skips too. An unwanted marked container has no length, so it has to be read.
 - `max_depth` counts containers of both kinds, including one that's skipped, but not those inside that one.
-- After a rejection, every `push`, `skim` and `finish` fails in the same way. After `visit` has failed, they fail with `:interrupted`. Both last until `next_message`.
+- After a rejection, every `push`, `skim` and `finish` fails in the same way. After `visit` has failed, they fail with `:interrupted`. `push` and `skim` do so until `next_message`, and `finish` until another message has had bytes.
 - `:truncated` gives the offset of the next byte that the decoder needed, which is past the end of the input if a skip went past it. The demo never skips that far, so it gives how much of the message the input had.
 - A decoder reads one message at a time. It leaves the bytes after that alone, and later pushes return `:done(0)` until `next_message`.
 - `next_message` drops what's open without a word, so a wanted container gets no `:end`, and a bytes value no last piece.
-- `finish` succeeds if the decoder has had no bytes since `next_message`. Empty chunks and `skip(0)` aren't bytes, and a part of a header is.
+- When `finish` looks for the last message that had any bytes, empty chunks and `skip(0)` aren't bytes, and a part of a header is.
 - `skim`, like `push`, rejects a marked container whose space runs out with the very field that uses up a limit. With the path `1.2:1.3:1`, both give 7 from `06 03 0b 0c 07 00` and then fail as `:unclosed`.
 - A counted container has ended once a skip reaches its end, and the demo's `pick` stops after a skip that satisfies the decoder. With the path `1:1.2`, it's satisfied after `06 04 0d 02` and `skip(2)`.

@@ -42,7 +42,7 @@ fn main() {
 | `skip(count)` | Honors a request, or a part of one. You may also ignore it and push the bytes. `skippable()` repeats the offer. |
 | `is_satisfied()` | Says whether nothing more could come out, so that you may stop reading. |
 | `next_message()` | Starts on the next message, and allocates nothing (below). |
-| `finish()` | Fails unless the whole of the current message was decoded, or there have been no bytes since `next_message`. |
+| `finish()` | Fails unless the last message that had any bytes was decoded whole. |
 
 A bytes value comes out in pieces, one for each chunk that it's in. A wanted container comes out as `:begin`, all that it holds, and `:end`. A field's `parent` tells repeated containers apart. Values come out before the rest of the message has been checked, so wait for `finish` before you act on them for good.
 
@@ -139,7 +139,7 @@ a message of 3 bytes has ended
 ```
 
 - **Leaving a message early.** If you know where the next one begins, you may also call it partway through a message, or after a failure. Nothing comes out, so an open container gets no `:end`, and a bytes value no last piece.
-- **Finishing.** `finish` succeeds if there have been no bytes since `next_message`, and otherwise judges the current message. **It says nothing about a message that you've left,** so to be sure that one was whole, wait for its `:done`. A new decoder that has had no bytes fails as truncated at 0.
+- **Finishing.** `finish` judges the last message that had any bytes. With no bytes since `next_message`, it answers as it would have just before you left that message, with the same reason and offset, however often you've called `next_message`. So it fails if you left that message early, even on purpose. If no message had any bytes, it fails as truncated at 0. **It says nothing about the messages before that one,** so to be sure that one of those was whole, wait for its `:done`.
 - **Cost.** It clears a count for each limited step and for each level where something was counted, so a large `max_depth` doesn't slow it.
 
 ## The demo
@@ -209,12 +209,13 @@ Proved, with or without limits, for any input, valid or damaged:
 - A child that claims more bytes than any enclosing container has left is rejected at its header, and nothing of it comes out. That's for the headers that are read, and not those in a container that's skipped or skimmed over.
 - No skip passes over a wanted field. Whatever bytes an offer covers, nothing would come out if you pushed them.
 - Once the decoder is satisfied, nothing more comes out, whatever calls follow and whatever bytes they're given, until `next_message`.
-- Whatever came before `next_message`, the decoder then gives the same values, offers, rejections and other answers as a new one. The one difference is that `finish` succeeds if there have been no bytes since.
+- Whatever came before `next_message`, the decoder then gives the same values, offers, rejections and other answers as a new one. The one difference is that until there have been bytes, `finish` answers as it did just before `next_message`.
+- If `finish` would fail, no calls that give no bytes can make it succeed, whether they're `next_message`, skips or empty chunks.
 - Once you have a decoder, none of these calls panics, loops forever or allocates, unless your `visit` does or you skip more than was offered.
 
 Proved, for a valid message, which is one that the plain reader accepts:
 - Any mix of `push`, `skim` and whole or partial skips accepts it, and gives the same values as feeding every byte.
-- If the input ends partway through it, `finish` fails, even after a skip past the cut, unless you call `next_message` first. This doesn't cover a cut that other bytes follow, such as zeros or the next message of a log. Those can read as the rest of it, so `04 07` and then `04 08 00` pass as one message.
+- If the input ends partway through it, `finish` fails, even after a skip past the cut. This doesn't cover a cut that other bytes follow, such as zeros or the next message of a log. Those can read as the rest of it, so `04 07` and then `04 08 00` pass as one message.
 
 Proved of `Table.compile` and `Table.compile_limited`:
 - They accept exactly the lists with no empty path, repeated path, number out of range, limit below 1 or conflict of limits.

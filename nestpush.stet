@@ -108,7 +108,9 @@ type Status = reading | done | rejected(Rejected)
 pub type Decoder {
   table: Table,
   status: Status = :reading,
-  is_first_message: Bool = true,
+
+  // Why `finish` would have failed just before the current message was started, if it would have.
+  earlier_failure: Rejected? = Rejected { reason: :truncated, offset: 0 },
 
   // The offset of the next byte that the decoder expects, from the start of the current message.
   pub readonly position: Offset = 0,
@@ -213,9 +215,9 @@ pub fn Decoder.next_message(edit self) {
   claim @state() == reader.start(@setup(false).paths) and @setup(false) == (old self).setup(false)
   claim @is_between_messages()
 
+  @earlier_failure = @failure()
   @status = :reading
   @position = 0
-  @is_first_message = false
   @stack[0] = message_frame(@table)
   @depth = 0
   @held = PartialHeader()
@@ -359,29 +361,36 @@ pub fn Decoder.is_satisfied(self) -> Bool {
   }
 }
 
-// Call this when the input has ended. It fails unless the whole of the current message has been
-// decoded, or there have been no bytes since `next_message`.
+// Call this when the input has ended. It fails unless the last message that had any bytes was
+// decoded whole, even if `next_message` has been called since.
 pub fn Decoder.finish(self) fails Rejected {
-  claim succeeds == (@state().is_done() or @is_between_messages())
+  claim succeeds
+    == if @is_between_messages() { @earlier_failure is none } else { @state().is_done() }
   claim if fails Rejected(rejected) {
-    if @status is :reading {
+    if @is_between_messages() {
+      @earlier_failure == rejected
+    } else if @status is :reading {
       rejected == Rejected { reason: :truncated, offset: @position }
     } else {
       is_rejection(rejected, @state())
     }
   }
 
+  if @failure() is some(rejected) { fail rejected }
+}
+
+// What `finish` would fail with.
+fn Decoder.failure(self) -> Rejected? {
   match @status {
-    :reading if @is_between_messages() => {}
-    :reading => fail Rejected { reason: :truncated, offset: @position }
-    :done => {}
-    :rejected(rejected) => fail rejected
+    :reading if @is_between_messages() => @earlier_failure
+    :reading => Rejected { reason: :truncated, offset: @position }
+    :done => none
+    :rejected(rejected) => rejected
   }
 }
 
-internal fn Decoder.is_between_messages(self) -> Bool {
-  not @is_first_message and @status is :reading and @position == 0
-}
+// Whether the current message has had no bytes.
+internal fn Decoder.is_between_messages(self) -> Bool { @status is :reading and @position == 0 }
 
 fn Decoder.has_limits(self) -> Bool { paths.limits_in(@table) > 0 }
 

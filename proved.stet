@@ -235,7 +235,7 @@ pub fn reads_next_as_new(
   decoder.next_message()
   var fresh = Decoder.new(table, max_depth), has_had_bytes = false
   for (call, input) in calls {
-    invariant are_in_step(decoder, fresh) and not fresh.is_between_messages()
+    invariant are_in_step(decoder, fresh)
     invariant decoder.is_between_messages() == not has_had_bytes
     invariant has_had_bytes or decoder.state() == reader.start(table.paths)
     invariant has_had_bytes or failure_of_finish(decoder) == before
@@ -298,6 +298,9 @@ fn answer(edit decoder: Decoder, call: Call, input: [u8]) -> Answer {
     or decoder.state() == reader.start(decoder.setup(false).paths)
   claim decoder.is_between_messages()
     == ((old decoder).is_between_messages() and not gives_bytes(call, input))
+  claim if decoder.is_between_messages() {
+    failure_of_finish(decoder) == failure_of_finish(old decoder)
+  }
 
   match call {
     :push(size) => Answer.asked(decoder.push(input.first_items(size), _ => {})) catch e {
