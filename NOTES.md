@@ -8,14 +8,14 @@ None.
 2. Honoring a skip request, wholly or in part, gives the same values as feeding every byte of a valid message, with or without limits.
 3. No skip ever passes over a wanted field, with or without limits.
 4. I get every wanted value once, in order, and nothing else, however the message is cut into chunks.
-5. A message that was cut short is never taken for a whole one.
+5. A message that was cut short is never taken for a whole one, if the input ends at the cut. Bytes that follow a cut, such as zeros or another message, can read as the rest of it.
 6. No message can crash the decoder, hang it or make it use more memory.
 7. Once the decoder says that it's satisfied, no bytes could make another value come out, until I start it on the next message.
 8. Decoding allocates nothing, a larger limit takes no more memory, and decoders that share a table count separately.
 9. Whatever came before, the next message gives the same values, offers and rejections as it would when pushed or skimmed into a new decoder.
 10. Starting on the next message allocates nothing, and nothing comes out.
 11. Programs that read one message compile unchanged, with the same answers and speed.
-12. If the last message that had any bytes was cut short or rejected, `finish` never succeeds, whatever calls I make that give no bytes.
+12. If the last message that had any bytes was cut short, as in rule 5, or rejected, `finish` never succeeds, whatever calls I make that give no bytes.
 
 ## Other rules that a user would notice
 - A path that's empty, is listed twice or has a number outside the format's range is refused.

@@ -28,7 +28,7 @@ fn main() {
     }
   }
 
-  decoder.finish()  // This fails if the message was cut short.
+  decoder.finish()  // This fails if the input ended inside the message.
 }
 ```
 
@@ -46,7 +46,7 @@ fn main() {
 
 A bytes value comes out in pieces, one for each chunk that it's in. A wanted container comes out as `:begin`, all that it holds, and `:end`. A field's `parent` tells repeated containers apart. Values come out before the rest of the message has been checked, so wait for `finish` before you act on them for good.
 
-**A tail of zeros can read as a whole message,** since the end marker is a zero byte and there's no checksum. That can happen to a file that was given its full size and then only partly written: `05 04 61 62 00 00 00` passes `finish`, with a value that ends in two zeros. The only sign is that bytes may be left over after `:done`, so keep a checksum of your own if this matters.
+**A tail of zeros can read as a whole message,** since the end marker is a zero byte and there's no checksum. That can happen to a file that was given its full size and then only partly written: `05 04 61 62 00 00 00` passes `finish`, with a value that ends in two zeros. After a single message, bytes may be left over after `:done`, but they needn't be, and a log leaves none (below). So keep a checksum of your own if this matters.
 
 `import acme/nestpush/writer` has the functions that write a message.
 
@@ -140,6 +140,8 @@ a message of 3 bytes has ended
 
 - **Leaving a message early.** If you know where the next one begins, you may also call it partway through a message, or after a failure. Nothing comes out, so an open container gets no `:end`, and a bytes value no last piece.
 - **Finishing.** `finish` judges the last message that had any bytes. With no bytes since `next_message`, it answers as it would have just before you left that message, with the same reason and offset, however often you've called `next_message`. So it fails if you left that message early, even on purpose. If no message had any bytes, it fails as truncated at 0. **It says nothing about the messages before that one,** so to be sure that one of those was whole, wait for its `:done`.
+- **A cut is only caught if the input ends there.** Bytes that follow it can read as the rest of the message, and no reader could tell. **A tail of zeros leaves no sign in a log,** since each zero that's left over is an empty message. If only the first four bytes of `04 07 00 04 00 00 00 00` were written, the path `1` gives 7, a false 0 and two empty messages, and `finish` succeeds. Likewise, if a writer stops after `04 07` and later appends `04 08 00`, those read as one message.
+- **What to do about that.** After each sync of whole messages, record the log's length somewhere else. Read only that far, and cut the log back to it before you append. Or keep a length and a checksum for each message, as in an index, and check them before you act on its values. If a checksum is a field of the message, refuse a message that lacks it, even an empty one.
 - **Cost.** It clears a count for each limited step and for each level where something was counted, so a large `max_depth` doesn't slow it.
 
 ## The demo
@@ -174,7 +176,7 @@ It prints:
     3.1: field 1 is 86400
     message 2 ends at byte 2000090
 
-Those ends count from the start of the input, but a failure's offset is within its message. An empty input fails as truncated.
+Those ends count from the start of the input, but a failure's offset is within its message. An empty input fails as truncated. A tail of zeros can pass as messages, with the exit code 0 (above).
 
 ## The format
 A **varint** holds up to 64 bits in 1 to 9 bytes. Each leading 1 bit of its first byte stands for one more byte. After those and a 0 bit comes the number, highest bit first. So 5 is `05`, 300 is `81 2c`, and `ff` is followed by all 64 bits. A varint may be longer than it needs to be.

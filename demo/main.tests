@@ -182,3 +182,20 @@ test "each fails as pick does on an empty input or a bad path" with scenarios {
     expect result.exit_code == 1 and result == run_command("pick empty.bin {path}")
   })
 }
+
+test "each can't tell a cut that other bytes follow, as README.md warns" with scenarios {
+  scenarios.run(main, autostart: false, () => {
+    stdout = """
+      1: field 1 is 7
+      message 1 ends at byte 3
+      1: field 1 is 0
+      message 2 ends at byte 6
+      message 3 ends at byte 7
+      message 4 ends at byte 8
+
+      """
+    expect run_command("each - 1", [0x04, 7, 0x00, 0x04, 0, 0, 0, 0]) == CommandResult { stdout }
+    expect run_command("each - 1", [0x04, 7, 0x04, 8, 0x00])
+      == CommandResult { stdout: "1: field 1 is 7\n1: field 1 is 8\nmessage 1 ends at byte 5\n" }
+  })
+}
