@@ -90,6 +90,21 @@ test "with no paths, the demo still reads to the end" with scenarios {
   })
 }
 
+const more_follow = "more bytes follow the message\n"
+
+test "pick says that bytes follow a half-written message" with scenarios {
+  scenarios.run(main, autostart: false, () => {
+    input: List<u8> = [0x05, 4, 'a', 'b', 0, 0, 0, 0, 0]
+    stdout = "1: field 1 has 4 of its 4 bytes: ab%00%00\nskipped 0 of 7 bytes\n"
+    for (size, last_line) in [(9, more_follow), (7, "")] {
+      write_file("half.bin", input[..size])
+      expected = CommandResult { stdout: stdout + last_line }
+      expect run_command("pick half.bin 1") == expected
+      expect run_command("pick - 1", input[..size]) == expected
+    }
+  })
+}
+
 test "the demo refuses a bad limit" with scenarios {
   (paths, error) = each<(Text, Text)>(
     ("1:", "1: isn't a path"),

@@ -16,6 +16,14 @@ diff - picked.txt <<'END'
 stopped early: the rest is unchecked
 END
 
+# Zeros without end follow this message, a second later.
+{ printf '\004\007\000'; sleep 1; cat /dev/zero; } | timeout 60 ./demo pick - 1 > picked.txt
+diff - picked.txt <<'END'
+1: field 1 is 7
+skipped 0 of 3 bytes
+more bytes follow the message
+END
+
 # Each of 50 batches is a counted field 2 of 1,000,002 bytes: an id, and then integers.
 { printf '\012\317\102\102\004\001'; yes "$(printf '\010')" | head -c 1000000; } > batch.bin
 { for _ in $(seq 50); do cat batch.bin; done; printf '\000'; } > batches.bin
