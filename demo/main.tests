@@ -1,4 +1,6 @@
-import server/scenarios { CommandResult, read_file_bytes, run_command, write_file }
+import server/scenarios {
+  CommandResult, becomes_true, read_file_bytes, run_command, start_command, write_file,
+}
 
 test "the demo picks three fields from its sample, and seeks over the video" with scenarios {
   scenarios.run(main, autostart: false, () => {
@@ -102,6 +104,53 @@ test "pick says that bytes follow a half-written message" with scenarios {
       expect run_command("pick half.bin 1") == expected
       expect run_command("pick - 1", input[..size]) == expected
     }
+  })
+}
+
+// The first chunk has 4,096 bytes, which is just the size of a sample with a video of 4,053.
+type Video = Int where 0 <= it <= 20_000
+
+test "with no limit, pick accounts for all its input" (video: Video, after: List<u8>)
+    with scenarios {
+  scenarios.run(main, autostart: false, () => {
+    for size in [video, 4052, 4053, 4054] {
+      _ = run_command("sample otters.bin {size}")
+      sample = read_file_bytes("otters.bin") else panic("the sample wasn't written")
+      write_file("longer.bin", sample + after)
+      ending = " of {sample.size.with_commas()} bytes\n"
+        + if after.is_empty() { "" } else { more_follow }
+      for paths in ["", "2", "3.1"] {
+        for result in [
+          run_command("pick longer.bin {paths}"),
+          run_command("pick - {paths}", sample + after),
+        ] {
+          expect result.exit_code == 0 and result.stdout.ends_with(ending)
+        }
+      }
+    }
+  })
+}
+
+test "on a pipe, pick waits for one more byte or the end" with scenarios {
+  has_more = each(true, false)
+  scenarios.run(main, autostart: false, () => {
+    demo = start_command("pick - 1")
+    demo.type_bytes([0x04, 7, 0x00])
+    stdout = "1: field 1 is 7\nskipped 0 of 3 bytes\n"
+    expect becomes_true(1s, () => demo.stdout() == stdout) and demo.exit_code() is none
+    if has_more { demo.type_bytes([0x00]) } else { demo.close_input() }
+    expect demo.wait_for_exit(1s) == 0
+    expect demo.stdout() == if has_more { stdout + more_follow } else { stdout }
+  })
+}
+
+test "with a limit, pick doesn't look past the message" with scenarios {
+  after = each<List<u8>>([], [0x00])
+  scenarios.run(main, autostart: false, () => {
+    demo = start_command("pick - 1:1")
+    demo.type_bytes([0x04, 7, 0x00] + after)
+    expect demo.wait_for_exit(1s) == 0
+    expect demo.stdout() == "1:1: field 1 is 7\nskipped 0 of 3 bytes\n"
   })
 }
 
