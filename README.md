@@ -158,7 +158,9 @@ It prints:
     3.2: field 2 has 12 of its 12 bytes: river camera
     skipped 99,999,995,934 of 100,000,000,051 bytes
 
-A limit goes after a colon: `2.1:1` is the first 1 of every 2, and `2:10.1` is every 1 of the first ten 2s. If any path has one, the demo stops reading once it's satisfied. So `tmp/demo pick otters.bin 1:1` prints:
+If any byte follows the message, `pick` then prints `more bytes follow the message`, and still exits with 0. On a pipe it waits for one more byte or the end, and never for the rest.
+
+A limit goes after a colon: `2.1:1` is the first 1 of every 2, and `2:10.1` is every 1 of the first ten 2s. If any path has one, the demo stops reading once it's satisfied, and doesn't look for bytes after the message. So `tmp/demo pick otters.bin 1:1` prints:
 
     1:1: field 1 has 14 of its 14 bytes: Otters at dawn
     stopped early: the rest is unchecked

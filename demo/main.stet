@@ -41,14 +41,17 @@ fn pick(file: Path?, paths: [Text]) {
   steps = paths.map(parse_path)
   may_stop_early = steps.any(path => path.any(step => step.limit is not none))
   var decoder = Decoder.new(Table.compile_limited(steps))
-  var input = io.reader_or_stdin(file), skipped = 0
+  var input = io.reader_or_stdin(file), skipped = 0, left_over = 0
   while input.next() is some(chunk) {
     match decoder.skim(chunk, field => print_field(paths, field)) {
       :more => {}
       // A seek in a pipe would read on.
       :skip(_) if may_stop_early and decoder.is_satisfied() => {}
       :skip(size) => skipped += honor_skip(edit decoder, edit input, size)
-      :done(_) => break
+      :done(used) => {
+        left_over = chunk.size - used
+        break
+      }
     }
 
     if may_stop_early and decoder.is_satisfied() {
@@ -59,6 +62,11 @@ fn pick(file: Path?, paths: [Text]) {
 
   decoder.finish()
   Console.print("skipped {skipped.with_commas()} of {decoder.position.with_commas()} bytes")
+
+  // On a pipe, this may wait for one more byte or the end.
+  if not may_stop_early and (left_over > 0 or input.fill(1) > 0) {
+    Console.print("more bytes follow the message")
+  }
 }
 
 fn pick_from_each(file: Path?, paths: [Text]) {

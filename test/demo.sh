@@ -1,5 +1,5 @@
 #!/bin/sh
-# Runs the built demo with limits, on input that it shouldn't read all of, and on long logs.
+# Runs the built demo on input that it shouldn't read all of, and on long logs.
 set -eu
 
 folder=$(mktemp -d)
