@@ -89,6 +89,35 @@ END
 stet release > released.txt 2>&1 || { cat released.txt; exit 1; }
 test "$(out/main)" = "[1, 4, 0, 2, 2]"
 
+# Releases a program that runs the code in $2, and then has to print the position $1.
+release_skipping() {
+  cat > src/main.stet <<END
+must only panic explicitly
+
+import acme/nestpush { Decoder, Table }
+
+fn main() {
+  var decoder = Decoder.new(Table.compile([[1]]))
+  $2
+  Console.print("{decoder.position}")
+}
+END
+
+  stet release > released.txt 2>&1 || { cat released.txt; exit 1; }
+  test "$(out/main)" = "$1"
+}
+
+release_skipping 2 '_ = decoder.push([0x09, 100], _ => {})
+  decoder.skip(0)'
+release_skipping 102 'if decoder.push([0x09, 100], _ => {}) is :skip(n) {
+    decoder.skip(n / 2)
+    decoder.skip(n - n / 2)
+  }'
+release_skipping 102 'if decoder.push([0x09, 100], _ => {}) is :skip(n) {
+    decoder.skip(min(n, 16))
+    decoder.skip(n - min(n, 16))
+  }'
+
 # README.md's examples print what they're said to.
 block() {
   sed -n "/^## $1/,/^## /p" "$package/README.md" | sed -n '/^```'"$2"'$/,/^```$/p' | sed '1d;$d'
