@@ -118,6 +118,52 @@ release_skipping 102 'if decoder.push([0x09, 100], _ => {}) is :skip(n) {
     decoder.skip(n - min(n, 16))
   }'
 
+# These functions take any decoder and any size, so they stand for every way to split an offer.
+cat > src/main.stet <<'END'
+must only panic explicitly
+must terminate
+
+import acme/nestpush { Decoder, Offset, Table }
+
+pub fn skip_nothing(edit decoder: Decoder) { decoder.skip(0) }
+
+pub fn split_offer(edit decoder: Decoder, first: Offset) {
+  size = decoder.skippable()
+  if first > size { return }
+  decoder.skip(first)
+  decoder.skip(size - first)
+}
+
+pub fn split_by_position(edit decoder: Decoder, first: Offset) {
+  end = decoder.position + decoder.skippable()
+  if first > decoder.skippable() { return }
+  decoder.skip(first)
+  decoder.skip(end - decoder.position)
+}
+
+// A request is never for 0 bytes, so one can always be split off.
+pub fn split_request(edit decoder: Decoder, chunk: [u8], is_skimming: Bool) {
+  request = if is_skimming { decoder.skim(chunk, _ => {}) } else { decoder.push(chunk, _ => {}) }
+  :skip(size) = request else return
+  decoder.skip(1)
+  decoder.skip(size - 1)
+}
+
+fn main() {
+  var decoder = Decoder.new(Table.compile([[1]]))
+  skip_nothing(edit decoder)
+  _ = decoder.push([0x09, 100], _ => {})
+  split_offer(edit decoder, 30)
+  _ = decoder.push([0x09, 100], _ => {})
+  split_by_position(edit decoder, 30)
+  for is_skimming in [false, true] { split_request(edit decoder, [0x09, 100], is_skimming) }
+  Console.print("{decoder.position}")
+}
+END
+
+stet release > released.txt 2>&1 || { cat released.txt; exit 1; }
+test "$(out/main)" = 408
+
 # README.md's examples print what they're said to.
 block() {
   sed -n "/^## $1/,/^## /p" "$package/README.md" | sed -n '/^```'"$2"'$/,/^```$/p' | sed '1d;$d'
