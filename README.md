@@ -39,7 +39,7 @@ fn main() {
 | `Decoder.new(table, max_depth = 64)` | Starts a message, and allocates the whole stack, at 56 bytes a level. So don't pass a huge `max_depth` to mean no limit. |
 | `push(chunk, visit)` | Checks every header in the chunk, and calls `visit` with the wanted fields. Returns `:more`, `:skip(count)` or `:done(bytes_used)`. |
 | `skim(chunk, visit)` | The same, but it takes each offer itself as far as the chunk goes, and so doesn't see damage in what it jumps over. |
-| `skip(count)` | Honors a request, or a part of one. You may also ignore it and push the bytes. `skippable()` repeats the offer. |
+| `skip(count)` | Honors a request, or a part of one, and then the rest is still offered. You may also ignore it and push the bytes. `skippable()` repeats the offer. |
 | `is_satisfied()` | Says whether nothing more could come out, so that you may stop reading. |
 | `next_message()` | Starts on the next message, and allocates nothing (below). |
 | `finish()` | Fails unless the last message that had any bytes was decoded whole. |
@@ -50,7 +50,7 @@ A bytes value comes out in pieces, one for each chunk that it's in. A wanted con
 
 `import acme/nestpush/writer` has the functions that write a message.
 
-Your program may say `must only panic explicitly` and `must terminate`. It can't say `must not panic`, which doesn't use the package's longer proofs, and so counts some of its checks as able to fail. Put `claim never panics` on your function that decodes instead.
+Your program may say `must only panic explicitly` and `must terminate`, and still skip 0 or take an offer in parts. It can't say `must not panic`, which doesn't use the package's longer proofs, and so counts some of its checks as able to fail. Put `claim never panics` on your function that decodes instead.
 
 ## Limits
 Any field may repeat, so a plain path is looked for to the end of its container. A step with a limit of N only matches the first N fields with its number, of any kind, directly inside one container or the message. Each container counts afresh. A field past the limit is treated as if no path named that step, so it's unwanted unless a shorter path wants a container around it.
@@ -238,6 +238,6 @@ Only tested, mostly by comparing the decoder with a second model (tests/model.te
 - After `visit` has failed, later calls fail with `:interrupted`.
 - A `BadPath` or a `BadLimit` names the right path and reason.
 - The writer, the demo, and the examples of limits and of one message after another. Of the writer, it's only proved that its guards can't fail.
-- Adding the package reports no unproved guard or loop, and a program that uses it can be released, even if it says `must only panic explicitly` and `must terminate` (test/importer.sh).
+- Adding the package reports no unproved guard or loop, and a program that uses it can be released, even if it says `must only panic explicitly` and `must terminate`, and skips 0 or splits an offer in two (test/importer.sh).
 
 Checked at run time: `skip` panics if it's given more than was offered.

@@ -120,6 +120,9 @@ pub type Decoder {
   stack: List<Frame>,
   depth: Size = 0,
 
+  // While the decoder is reading, it offers to skip up to here, if that's past its position.
+  offer_end: Offset = 0,
+
   held: PartialHeader = PartialHeader(),
   counts: Counts,
 
@@ -138,6 +141,7 @@ pub type Decoder {
   claim @open_fields.size == @depth + 1 and nesting.are_nested(@table.paths, @open_fields)
   claim every index in 0..=@depth { is_right_frame(@table, @stack, @open_fields, index) }
   claim @status is not :reading or can_be_at(@stack[@depth], @held, @position)
+  claim @status is not :reading or is_offer(@open_fields, @position, @offer_end)
 
   // Each open container has the counts that the plain reader does, and a later one has none yet.
   claim @counts.has_room(paths.limits_in(@table), @stack.size)
@@ -218,6 +222,7 @@ pub fn Decoder.next_message(edit self) {
   @earlier_failure = @failure()
   @status = :reading
   @position = 0
+  @offer_end = 0
   @stack[0] = message_frame(@table)
   @depth = 0
   @held = PartialHeader()
@@ -252,7 +257,7 @@ pub fn Decoder.push<E>(edit self, chunk: [u8], visit: fn(Field) fails E) -> Requ
   claim if fails Rejected(rejected) { @state() == expected and is_rejection(rejected, expected) }
 
   // These follow from the first claim, but an importer's guards can only use short ones.
-  claim if succeeds and result is :skip(size) { size == @skippable() }
+  claim if succeeds and result is :skip(size) { 0 < size == @skippable() }
   claim if succeeds and result is :done(used) { used <= chunk.size }
 
   if @has_limits() {
@@ -275,7 +280,7 @@ pub fn Decoder.skim<E>(edit self, chunk: [u8], visit: fn(Field) fails E) -> Requ
   claim if fails Rejected(rejected) { @state() == expected and is_rejection(rejected, expected) }
 
   // As in `push`, these are for an importer's guards.
-  claim if succeeds and result is :skip(size) { size == @skippable() }
+  claim if succeeds and result is :skip(size) { 0 < size == @skippable() }
   claim if succeeds and result is :done(used) { used <= chunk.size }
 
   if @has_limits() {
@@ -290,9 +295,18 @@ pub fn Decoder.skim<E>(edit self, chunk: [u8], visit: fn(Field) fails E) -> Requ
 pub fn Decoder.skippable(self) -> Offset {
   claim result == @state().offer()
 
+  // A guard here would stop an importer's release, since `skip` calls this in its `require`.
+  if @status is :reading and @position < @offer_end { @offer_end - @position } else { 0 }
+}
+
+// Gets ready for the next call, with the offer that the stack now allows.
+fn Decoder.resume(edit self) {
+  proved require can_be_at(@stack[@depth], @held, @position) and @counts.latest <= @position
+  claim identical(self, Decoder { ..old self, status: :reading, offer_end: @offer_end })
+
   proof offer_is_right(self)
-  if @status is not :reading or not @has_offer(0) { return 0 }
-  @stack[@stack[@depth].skip_depth].end - @position
+  @offer_end = if @has_offer(0) { @stack[@stack[@depth].skip_depth].end } else { 0 }
+  @status = :reading
 }
 
 // A frame that has reached its end has to be closed first, or rejected if it's a marked one.
@@ -306,6 +320,7 @@ fn Decoder.has_offer(self, at: Size) -> Bool {
 // Stops reading what the offer covers as fields, so that it's dropped as unwanted bytes are.
 fn Decoder.give_up(edit self) {
   proved require @stack[@depth].skip_depth > 0
+    and (@status is not :reading or @position < @offer_end)
   claim @state_at(0) == (old self).state_at(0).given_up(reader.skip_depth(old @open_fields))
   claim @stack[@depth].start <= (old @stack)[old @depth].start
   claim @stack[@depth].end >= (old @stack)[old @depth].end
@@ -314,6 +329,7 @@ fn Decoder.give_up(edit self) {
   proof {
     offer_is_right(self)
     starts_no_later(self, @stack[@depth].skip_depth)
+    reading.skimming_twice_is_once(@state_at(0))
   }
 
   @open_fields = proof_only(@state_at(0).given_up(@stack[@depth].skip_depth).open)
@@ -328,24 +344,34 @@ fn Decoder.give_up(edit self) {
 // it drops the rest unread as they're pushed.
 pub fn Decoder.skip(edit self, size: Offset) {
   require size <= @skippable()
-  claim @state() == (old self).state().skipped(size) and @position == old @position + size
+  claim @state() == (old self).state().skipped(size)
+
+  // These are short, so that an importer can show that it may skip the rest.
+  claim @position == old @position + size
+  claim if size < old @skippable() { @skippable() == old @skippable() - size }
 
   if @skippable() == 0 { return }
   proof offer_is_right(self)
   prove every field in @open_fields { field.label is none }
   @give_up()
   @position += size
+  if @position < @offer_end { return }
+
+  // As in `decode`, the offer is out of date until `resume`.
+  @status = :rejected(Rejected { reason: :interrupted, offset: @position })
 
   // Closing what has ended may let more be skipped. Nothing around an offer is wanted, so no `end`
   // has to come out.
   while @stack[@depth].shape is not :marked and @position == @stack[@depth].end {
-    invariant @status is :reading and @held.size == 0 and @position == old @position + size
+    invariant @status is not :reading and @held.size == 0 and @position == old @position + size
     invariant every field in @open_fields { field.label is none }
-    invariant @state().caught_up() == (old self).state().skipped(size)
+    invariant @state_at(0).caught_up() == (old self).state().skipped(size)
     decreases @depth
 
     @pop()
   }
+
+  @resume()
 }
 
 // Returns whether nothing more could come out of the message, judging by the paths and the counts.
@@ -412,7 +438,7 @@ fn Decoder.decode_with_limits<E>(
   claim if fails Rejected(rejected) { @state() == expected and is_rejection(rejected, expected) }
 
   // As in `push`, these are for an importer's guards.
-  claim if succeeds and result is :skip(size) { size == @skippable() }
+  claim if succeeds and result is :skip(size) { 0 < size == @skippable() }
   claim if succeeds and result is :done(used) { used <= chunk.size }
 
   @decode(chunk, is_skimming, true, visit)
@@ -477,7 +503,7 @@ inline fn Decoder.decode<E>(
   }
 
   @position += chunk.size
-  @status = :reading
+  @resume()
   skippable = @skippable()
   if skippable > 0 { :skip(skippable) } else { :more }
 }
@@ -845,7 +871,7 @@ inline fn Decoder.close<E>(edit self, visit: fn(Field) fails E) fails E {
 }
 
 fn Decoder.pop(edit self) {
-  proved require @depth > 0 and (@status is not :reading or @held.size == 0)
+  proved require @status is not :reading and @depth > 0
   claim @depth == old @depth - 1
   claim identical(self, Decoder { ..old self, depth: @depth, open_fields: @open_fields })
   claim @open_fields == (old @open_fields)[..old @depth]

@@ -23,6 +23,13 @@ spec fn is_right_frame(table: Table, stack: [Frame], open: [Open], index: Int) -
       }
 }
 
+// Whether the plain reader would offer just the bytes up to `end`.
+spec fn is_offer(open: [Open], position: Int, end: Int) -> Bool {
+  opaque
+
+  max(end - position, 0) == State { events: [], position, open }.offer()
+}
+
 spec fn container_of(frame: Frame, field: Open) -> counting.Container {
   counting.Container {
     node: frame.node,
