@@ -41,3 +41,26 @@ seq 1000000 | awk '{ print "1:1: field 1 is 7\nmessage " $1 " ends at byte " 3 *
 cmp expected.txt picked.txt
 cat log.bin | ./demo each - 1:1 > picked.txt
 cmp expected.txt picked.txt
+
+# With no file allowed past 100,000 bytes, a sample that's too large leaves the folder as it was.
+mkdir samples
+cd samples
+sample_within_limit() { (ulimit -f 195; exec ../demo sample "$@") 2> ../error.txt; }
+
+printf precious > mine.bin
+for name in mine.bin new.bin; do
+  code=0
+  sample_within_limit "$name" 1000000 || code=$?
+  test "$code" = 1
+  test "$(cat ../error.txt)" = "error: \"$name\": it's too large"
+  test "$(ls -A)" = mine.bin
+  printf precious | cmp - mine.bin
+done
+
+sample_within_limit mine.bin 1000
+test "$(../demo pick mine.bin 3.1 | head -n 1)" = "3.1: field 1 is 86400"
+
+# The video is a hole.
+../demo sample mine.bin 100000000000
+test "$(wc -c < mine.bin)" -eq 100000000051
+test "$(du -k mine.bin | cut -f 1)" -lt 1000
