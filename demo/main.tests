@@ -1,5 +1,6 @@
 import server/scenarios {
-  CommandResult, becomes_true, read_file_bytes, run_command, start_command, write_file,
+  CommandResult, becomes_true, check_all_or_nothing, main_host, read_file_bytes, run_command,
+  start_command, write_file,
 }
 
 test "the demo picks three fields from its sample, and seeks over the video" with scenarios {
@@ -12,6 +13,31 @@ test "the demo picks three fields from its sample, and seeks over the video" wit
       skipped 95,928 of 100,045 bytes
 
       """
+  })
+}
+
+test "a sample is written whole or not at all, whatever goes wrong" with scenarios {
+  has_file = each(true, false)
+  scenarios.run(main, autostart: false, () => {
+    if has_file { write_file("otters.bin", "precious") }
+    check_all_or_nothing("sample otters.bin 10000")
+  })
+}
+
+// A sample with a video of 1,000 bytes has 1,043 in all.
+type Room = Int where 8 <= it < 1043
+
+test "a sample that's too large changes no file, wherever it's stopped" (room: Room)
+    with scenarios {
+  scenarios.run(main, autostart: false, () => {
+    write_file("otters.bin", "precious")
+    main_host().edit_disk(disk => { disk.max_file_size = room })
+    before = main_host().edit_disk(disk => copy disk.files)
+    for name in ["otters.bin", "new.bin"] {
+      stderr = "error: \"{name}\": it's too large\n"
+      expect run_command("sample {name} 1000") == CommandResult { stderr, exit_code: 1 }
+      expect main_host().edit_disk(disk => copy disk.files) == before
+    }
   })
 }
 
