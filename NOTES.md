@@ -33,3 +33,4 @@ None.
 - When `finish` looks for the last message that had any bytes, empty chunks and `skip(0)` aren't bytes, and a part of a header is.
 - `skim`, like `push`, rejects a marked container whose space runs out with the very field that uses up a limit. With the path `1.2:1.3:1`, both give 7 from `06 03 0b 0c 07 00` and then fail as `:unclosed`.
 - A counted container has ended once a skip reaches its end, and the demo's `pick` stops after a skip that satisfies the decoder. With the path `1:1.2`, it's satisfied after `06 04 0d 02` and `skip(2)`.
+- The demo's `sample` follows a link, and keeps a file's mode. It writes in place to a device or a descriptor, such as /dev/null or /dev/fd/3, so a failure there can leave a part of the message.

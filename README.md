@@ -145,7 +145,7 @@ a message of 3 bytes has ended
 - **Cost.** It clears a count for each limited step and for each level where something was counted, so a large `max_depth` doesn't slow it.
 
 ## The demo
-demo/main.stet reads from a file or a pipe. This sample is a sparse file, which takes a few kilobytes of disk.
+demo/main.stet reads from a file or a pipe. This sample is a sparse file, which takes a few kilobytes of disk. If it can't be written, as when it's too large, the file is left as it was, or isn't created.
 
     stet build demo/main.stet -o tmp/demo
     tmp/demo sample otters.bin 100000000000

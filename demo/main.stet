@@ -2,6 +2,8 @@
 // or log of messages.
 
 import cli
+import file_changes { SaveOptions }
+import file_details
 import io
 import nestpush { Decoder, Field, Offset, Step, Table }
 import system
@@ -145,8 +147,27 @@ fn write_sample(path: Path, video_bytes: VideoSize) {
   writer.end(edit tail)
   writer.end(edit tail)
 
-  io.save(path, head)
-  file = io.open_to_write(path)
-  file.write_at(head.size + video_bytes, tail)
-  file.close()
+  save_with_hole(path, head, video_bytes, tail) catch e { fail io.error(path, e.reason) }
+}
+
+// Like `io.save`, this replaces a file all at once or not at all, and keeps a link to it.
+fn save_with_hole(path: Path, head: [u8], hole_size: VideoSize, tail: [u8]) {
+  target = file_details.resolve_link(path)
+
+  // Something like /dev/null can't be replaced, so `io.save` writes it in place or refuses it.
+  if io.stat_no_follow(target) is some(stat) and stat.kind is not :file {
+    io.save(path, head)
+    file = io.open_to_write(path)
+    file.write_at(head.size + hole_size, tail)
+    file.close()
+    return
+  }
+
+  file_details.with_parent(target, (folder, name) => {
+    file_changes.with_uncommitted_file_in(folder, name, SaveOptions { mode: 0o666 }, draft => {
+      draft.file.write_at(0, head)
+      draft.file.write_at(head.size + hole_size, tail)
+      draft.commit()
+    })
+  })
 }

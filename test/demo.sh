@@ -1,5 +1,5 @@
 #!/bin/sh
-# Runs the built demo on input that it shouldn't read all of, and on long logs.
+# Runs the built demo on input that it shouldn't read all of, on long logs, and on a real disk.
 set -eu
 
 folder=$(mktemp -d)
@@ -64,3 +64,12 @@ test "$(../demo pick mine.bin 3.1 | head -n 1)" = "3.1: field 1 is 86400"
 ../demo sample mine.bin 100000000000
 test "$(wc -c < mine.bin)" -eq 100000000051
 test "$(du -k mine.bin | cut -f 1)" -lt 1000
+
+# A link is followed and kept, a file keeps its mode, and a device is written in place.
+chmod 640 mine.bin
+ln -s mine.bin link.bin
+../demo sample link.bin 1000
+test -L link.bin
+test "$(wc -c < mine.bin)" -eq 1043
+test "$(ls -l mine.bin | cut -c 1-10)" = -rw-r-----
+../demo sample /dev/null 1000
