@@ -344,7 +344,7 @@ fn Decoder.give_up(edit self) {
 // it drops the rest unread as they're pushed.
 pub fn Decoder.skip(edit self, size: Offset) {
   require size <= @skippable()
-  claim @state() == (old self).state().skipped(size)
+  claim @state() == (old self).state().skipped(size) and @status == old @status
 
   // These are short, so that an importer can show that it may skip the rest.
   claim @position == old @position + size
