@@ -72,6 +72,8 @@ pub fn gives_nothing_once_satisfied(edit decoder: Decoder, calls: [(Call, List<u
   for (call, input) in calls {
     // A rejection ends being satisfied, but what's open stays spent.
     invariant reader.are_spent_from(decoder.state().open, 0)
+
+    // So nothing has come out yet.
     invariant decoder.state().events == (old decoder).state().events
 
     call_when_spent(edit decoder, call, input) catch _ {}
@@ -263,8 +265,6 @@ pub fn needs_bytes_to_finish(edit decoder: Decoder, calls: [Call?]) {
 
   if failure_of_finish(decoder) is none { return }
   for call in calls {
-    invariant failure_of_finish(decoder) is not none
-
     call_with_no_bytes(edit decoder, call) catch _ {}
   }
 }

@@ -48,6 +48,8 @@ proof fn message_starts_right(table: Table, tally: Counts) {
   claim counting.are_right(table, tally, container_of(message_frame(table), message))
 
   paths.node_has_limits(table, paths.root, [])
+
+  // No step starts used up, so the message only starts spent if it has no steps.
   limits.none_start_used_up(table.paths, [], paths.node(table, paths.root).steps)
   limits.spent_when_all_are_used_up(table.paths, [], [], paths.node(table, paths.root).steps)
 

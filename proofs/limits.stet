@@ -75,6 +75,7 @@ pub proof fn spent_when_all_are_used_up(
       and used_up_count(paths, place, counted, steps) == steps.size)
 
   if wanted.is_spent(paths, place, counted) {
+    // A step that wasn't used up could still give something.
     prove every at in 0..steps.size { wanted.is_used_up(paths, place, counted, steps[at]) } by {
       spent_holds_nothing(paths, place, counted, steps[at])
     }
