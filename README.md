@@ -214,7 +214,7 @@ Proved, with or without limits, for any input, valid or damaged:
 - No skip passes over a wanted field. Whatever bytes an offer covers, nothing would come out if you pushed them.
 - Once the decoder is satisfied, nothing more comes out, whatever calls follow and whatever bytes they're given, until `next_message`.
 - Whatever came before `next_message`, the decoder then gives the same values, offers, rejections and other answers as a new one. The one difference is that until there have been bytes, `finish` answers as it did just before `next_message`.
-- If `finish` would fail, no calls that give no bytes can make it succeed, whether they're `next_message`, skips or empty chunks.
+- If `finish` would fail, no calls that give no bytes can make it succeed, whether they're `next_message`, skips or empty chunks. On a new decoder, it fails as truncated at 0.
 - Once you have a decoder, none of these calls panics, loops forever or allocates, unless your `visit` does or you skip more than was offered.
 
 Proved, for a valid message, which is one that the plain reader accepts:

@@ -206,6 +206,7 @@ spec fn events_for(label: reader.Label?, value: Value) -> [Event] {
 pub fn Decoder.new(table: Table, max_depth: u32 = default_max_depth) -> Decoder {
   claim result.state() == reader.start(table.paths)
   claim result.setup(false) == Setup { paths: table.paths, max_depth }
+  claim result.failure() == Rejected { reason: :truncated, offset: 0 }
 
   stack = List.filled(Int(max_depth) + 2, message_frame(table))
   counts = Counts(paths.limits_in(table), stack.size)
