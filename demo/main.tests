@@ -16,6 +16,37 @@ test "the demo picks three fields from its sample, and seeks over the video" wit
   })
 }
 
+test "pick shows a container's begin and end, and escapes bytes" with scenarios {
+  scenarios.run(main, autostart: false, () => {
+    stdout = """
+      1: field 1 begins
+      1: field 2 has 2 of its 2 bytes: %25%0A
+      1: field 1 ends
+      skipped 0 of 7 bytes
+
+      """
+    expect run_command("pick - 1", [0x06, 4, 0x09, 2, '%', '\n', 0x00]) == CommandResult { stdout }
+  })
+}
+
+test "pick shows the first 32 bytes of a piece" with scenarios {
+  scenarios.run(main, autostart: false, () => {
+    stdout = "1: field 1 has 40 of its 40 bytes: {"a".repeat(32)}\nskipped 0 of 43 bytes\n"
+    expect run_command("pick - 1", [0x05, 40] + List.filled(40, u8('a')) + [0x00])
+      == CommandResult { stdout }
+  })
+}
+
+test "a sample's video may be empty" with scenarios {
+  scenarios.run(main, autostart: false, () => {
+    _ = run_command("sample otters.bin 0")
+    sample = read_file_bytes("otters.bin") else panic("the sample wasn't written")
+    expect sample.size == 41
+    stdout = "2.1: field 1 has 0 of its 0 bytes: \nskipped 0 of 41 bytes\n"
+    expect run_command("pick otters.bin 2.1") == CommandResult { stdout }
+  })
+}
+
 test "a sample is written whole or not at all, whatever goes wrong" with scenarios {
   has_file = each(true, false)
   scenarios.run(main, autostart: false, () => {
@@ -207,6 +238,13 @@ test "each reads every message of a pipe, and doesn't stop early" with scenarios
       """
     expect run_command("each - 1:1", [0x04, 7, 0x04, 9, 0x00, 0x00, 0x04, 8, 0x00])
       == CommandResult { stdout }
+  })
+}
+
+test "with no paths, each still says where every message ends" with scenarios {
+  scenarios.run(main, autostart: false, () => {
+    expect run_command("each -", [0x04, 7, 0x00, 0x00])
+      == CommandResult { stdout: "message 1 ends at byte 3\nmessage 2 ends at byte 4\n" }
   })
 }
 

@@ -4,7 +4,7 @@ import random
 import tasks
 import ../nestpush { Decoder, Rejected, Table }
 import ../writer
-import ./driver { Run }
+import ./driver { Run, hex, start, values }
 import ./model
 import ./samples
 
@@ -79,6 +79,14 @@ test "a message that's cut short anywhere is truncated" (seed: Int) {
     ending = driver.outcome(message[..size], driver.parse("1"), :feeds_all, 50, edit rng).ending
     expect ending == :rejected(model.Rejected { reason: :truncated, offset: size })
   }
+}
+
+test "varints may be longer than they need to be, and so may an end marker that's cut in two" {
+  var run = start("1")
+  expect run.push(hex("80 04 c0 00 07 80")) == :more and values(run) == [:integer(7)]
+  expect run.decoder.finish() fails Rejected { reason: :truncated, offset: 6 }
+  expect run.push(hex("00 04")) == :done(1) and run.decoder.position == 7
+  run.decoder.finish()
 }
 
 test "a child that's one byte too long is rejected by its header's last byte" {

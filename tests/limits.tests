@@ -105,6 +105,16 @@ test "a skip to the end of a container leads to the offer that pushing would" {
   expect run.decoder.skippable() == 10
 }
 
+test "a skip drops the start of a header that a chunk ended in" {
+  var run = start("1.2:1")
+  expect run.push(hex("06 06 08 07 08")) == :skip(3) and values(run) == [:integer(7)]
+  run.decoder.skip(1)
+  expect run.push(hex("01 01")) == :more
+  expect run.push(hex("06 02 08 09 00")) == :done(5) and run.decoder.position == 13
+  expect values(run) == [:integer(7), :integer(9)]
+  expect run.fields[1].offset == 10 and run.fields[1].parent == 8
+}
+
 test "skimming doesn't excuse a marked container that's out of room before any offer" {
   message = hex(each("06 05 06 03 0b 0c 07 00", "06 07 06 03 0b 0c 07 04 01 00"))
   var run = start("1.1:1.2:1.3:1")

@@ -55,6 +55,15 @@ test "the greatest depth is kept" {
   expect run.push(hex("07 07")) fails Rejected { reason: :too_deep, offset: 1 }
 }
 
+test "a greatest depth of 0 allows bytes, before and after a container is refused" {
+  var run = Run.new([[1]], max_depth: 0)
+  expect run.push(hex("05 01 61")) == :more and values(run) == [:bytes(['a'], 1)]
+  expect run.push(hex("06 00")) fails Rejected { reason: :too_deep, offset: 3 }
+  run.decoder.next_message()
+  expect run.skim(hex("05 00 00")) == :done(3)
+  expect values(run) == [:bytes(['a'], 1), :bytes([], 0)]
+}
+
 fn failure_of_finish(decoder: Decoder) -> Rejected? {
   decoder.finish() catch e { return e }
   none
@@ -95,6 +104,30 @@ test "a skip past the input's end fails finishing, until another message has byt
   expect run.decoder.finish() fails Rejected { reason: :truncated, offset: 1 }
   expect run.push(hex("08 00")) == :done(2) and values(run) == [:integer(8)]
   run.decoder.finish()
+}
+
+test "leaving a message partway through a skip drops the offer, and fails finishing there" {
+  var run = start("1")
+  expect run.push(hex("09 64")) == :skip(100)
+  run.decoder.skip(30)
+  expect run.decoder.skippable() == 70
+  run.decoder.next_message()
+  expect run.decoder.skippable() == 0
+  expect run.decoder.finish() fails Rejected { reason: :truncated, offset: 32 }
+  expect run.push(hex("04 07 00")) == :done(3)
+  expect values(run) == [:integer(7)] and run.fields[0].offset == 0
+  run.decoder.finish()
+}
+
+test "a copy remembers that the last message was cut short, and then goes its own way" {
+  var run = start("1")
+  _ = run.push(hex("05 05 61"))
+  run.decoder.next_message()
+  var other = copy run
+  expect other.decoder.finish() fails Rejected { reason: :truncated, offset: 3 }
+  expect other.push(hex("00")) == :done(1)
+  other.decoder.finish()
+  expect run.decoder.finish() fails Rejected { reason: :truncated, offset: 3 }
 }
 
 test "a rejection fails finishing, until another message has bytes" {
