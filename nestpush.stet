@@ -102,12 +102,20 @@ data Frame {
   skip_depth: Size = 0,
 }
 
-type Status = reading | done | rejected(Rejected)
+type Status =
+  // It's between calls, and offers to skip up to `offer_end`, if that's past its position. The
+  // stack says so too, but reading it takes guards, which would stop an importer's release.
+  | waiting(offer_end: Offset)
+  // A call is moving it through the message. If `visit` fails, that call never gets to its end, and
+  // so a later one that finds this status fails as :interrupted.
+  | in_call
+  | done
+  | rejected(Rejected)
 
 // Decodes one message at a time.
 pub type Decoder {
   table: Table,
-  status: Status = :reading,
+  status: Status = :waiting(0),
 
   // Why `finish` would have failed just before the current message was started, if it would have.
   earlier_failure: Rejected? = Rejected { reason: :truncated, offset: 0 },
@@ -119,9 +127,6 @@ pub type Decoder {
   // for a bytes field, since those don't count toward max_depth.
   stack: List<Frame>,
   depth: Size = 0,
-
-  // While the decoder is reading, it offers to skip up to here, if that's past its position.
-  offer_end: Offset = 0,
 
   held: PartialHeader = PartialHeader(),
   counts: Counts,
@@ -140,8 +145,9 @@ pub type Decoder {
   claim @stack[0].shape is :marked
   claim @open_fields.size == @depth + 1 and nesting.are_nested(@table.paths, @open_fields)
   claim every index in 0..=@depth { is_right_frame(@table, @stack, @open_fields, index) }
-  claim @status is not :reading or can_be_at(@stack[@depth], @held, @position)
-  claim @status is not :reading or is_offer(@open_fields, @position, @offer_end)
+  claim if @status is :waiting(offer_end) {
+    can_be_at(@stack[@depth], @held, @position) and is_offer(@open_fields, @position, offer_end)
+  }
 
   // Each open container has the counts that the plain reader does, and a later one has none yet.
   claim @counts.has_room(paths.limits_in(@table), @stack.size)
@@ -149,7 +155,7 @@ pub type Decoder {
     counting.are_right(@table, @counts, container_of(@stack[index], @open_fields[index]))
   }
 
-  claim @status is not :reading or @counts.latest <= @position
+  claim if @status is :waiting(_) { @counts.latest <= @position }
   claim every method {
     identical(@table, old @table) and @stack.size == old @stack.size
   }
@@ -158,7 +164,8 @@ pub type Decoder {
 // this just as the plain reader would.
 internal spec fn Decoder.state(self) -> State {
   match @status {
-    :reading => @state_at(0)
+    :waiting(_) => @state_at(0)
+    :in_call => @state_at(0).rejected(:interrupted, @position)
     :done => State { events: @delivered, ending: :done(@position) }
     :rejected(rejected) => @state_at(0).rejected(rejected.reason, rejected.offset)
   }
@@ -174,7 +181,7 @@ internal spec fn Decoder.setup(self, is_skimming: Bool) -> Setup {
 
 // Whether this is the right request after a chunk that started at `start`.
 spec fn Decoder.asks_for(self, request: Request, start: Int, chunk: [u8]) -> Bool {
-  is_waiting = @status is :reading and @position == start + chunk.size
+  is_waiting = @status is :waiting(_) and @position == start + chunk.size
   match request {
     :more => is_waiting and @state().offer() == 0
     :skip(size) => is_waiting and @state().offer() == size > 0
@@ -221,9 +228,8 @@ pub fn Decoder.next_message(edit self) {
   claim @is_between_messages()
 
   @earlier_failure = @failure()
-  @status = :reading
+  @status = :waiting(0)
   @position = 0
-  @offer_end = 0
   @stack[0] = message_frame(@table)
   @depth = 0
   @held = PartialHeader()
@@ -297,21 +303,23 @@ pub fn Decoder.skippable(self) -> Offset {
   claim result == @state().offer()
 
   // A guard here would stop an importer's release, since `skip` calls this in its `require`.
-  if @status is :reading and @position < @offer_end { @offer_end - @position } else { 0 }
+  if @status is :waiting(offer_end) and @position < offer_end { offer_end - @position } else { 0 }
 }
 
-// Gets ready for the next call, with the offer that the stack now allows.
-fn Decoder.resume(edit self) {
+// Goes back to waiting, with the offer that the stack now allows.
+fn Decoder.end_call(edit self) {
+  proved require @status is :in_call
   proved require can_be_at(@stack[@depth], @held, @position) and @counts.latest <= @position
-  claim identical(self, Decoder { ..old self, status: :reading, offer_end: @offer_end })
+  claim identical(self, Decoder { ..old self, status: @status }) and @status is :waiting(_)
 
   proof offer_is_right(self)
-  @offer_end = if @has_offer(0) { @stack[@stack[@depth].skip_depth].end } else { 0 }
-  @status = :reading
+  @status = :waiting(if @could_skip(0) { @stack[@stack[@depth].skip_depth].end } else { 0 })
 }
 
-// A frame that has reached its end has to be closed first, or rejected if it's a marked one.
-fn Decoder.has_offer(self, at: Size) -> Bool {
+// Whether there would be an offer if the call ended at this place in its chunk. Between calls, ask
+// `skippable`. A frame that has reached its end has to be closed first, or rejected if it's marked.
+fn Decoder.could_skip(self, at: Size) -> Bool {
+  proved require @status is :in_call
   claim result == (@state_at(at).offer() > 0)
 
   proof offer_is_right(self)
@@ -320,8 +328,7 @@ fn Decoder.has_offer(self, at: Size) -> Bool {
 
 // Stops reading what the offer covers as fields, so that it's dropped as unwanted bytes are.
 fn Decoder.give_up(edit self) {
-  proved require @stack[@depth].skip_depth > 0
-    and (@status is not :reading or @position < @offer_end)
+  proved require @status is :in_call and @stack[@depth].skip_depth > 0
   claim @state_at(0) == (old self).state_at(0).given_up(reader.skip_depth(old @open_fields))
   claim @stack[@depth].start <= (old @stack)[old @depth].start
   claim @stack[@depth].end >= (old @stack)[old @depth].end
@@ -330,7 +337,6 @@ fn Decoder.give_up(edit self) {
   proof {
     offer_is_right(self)
     starts_no_later(self, @stack[@depth].skip_depth)
-    reading.skimming_twice_is_once(@state_at(0))
   }
 
   @open_fields = proof_only(@state_at(0).given_up(@stack[@depth].skip_depth).open)
@@ -345,26 +351,30 @@ fn Decoder.give_up(edit self) {
 // it drops the rest unread as they're pushed.
 pub fn Decoder.skip(edit self, size: Offset) {
   require size <= @skippable()
-  claim @state() == (old self).state().skipped(size) and @status == old @status
+  claim @state() == (old self).state().skipped(size)
+  claim if old @status is :waiting(_) { @status is :waiting(_) } else { @status == old @status }
 
   // These are short, so that an importer can show that it may skip the rest.
   claim @position == old @position + size
   claim if size < old @skippable() { @skippable() == old @skippable() - size }
 
-  if @skippable() == 0 { return }
+  :waiting(offer_end) = @status else return
+  if @position >= offer_end { return }
   proof offer_is_right(self)
+  proof reading.skimming_twice_is_once(@state_at(0))
   prove every field in @open_fields { field.label is none }
+  @status = :in_call
   @give_up()
   @position += size
-  if @position < @offer_end { return }
-
-  // As in `decode`, the offer is out of date until `resume`.
-  @status = :rejected(Rejected { reason: :interrupted, offset: @position })
+  if @position < offer_end {
+    @status = :waiting(offer_end)  // The rest of the same offer stands.
+    return
+  }
 
   // Closing what has ended may let more be skipped. Nothing around an offer is wanted, so no `end`
   // has to come out.
   while @stack[@depth].shape is not :marked and @position == @stack[@depth].end {
-    invariant @status is not :reading and @held.size == 0 and @position == old @position + size
+    invariant @status is :in_call and @held.size == 0 and @position == old @position + size
     invariant every field in @open_fields { field.label is none }
     invariant @state_at(0).caught_up() == (old self).state().skipped(size)
     decreases @depth
@@ -372,7 +382,7 @@ pub fn Decoder.skip(edit self, size: Offset) {
     @pop()
   }
 
-  @resume()
+  @end_call()
 }
 
 // Returns whether nothing more could come out of the message, judging by the paths and the counts.
@@ -382,9 +392,9 @@ pub fn Decoder.is_satisfied(self) -> Bool {
   claim result == @state().is_satisfied()
 
   match @status {
-    :reading => @stack[..=@depth].all(frame => frame.is_spent)
+    :waiting(_) => @stack[..=@depth].all(frame => frame.is_spent)
     :done => true
-    :rejected(_) => false
+    :in_call | :rejected(_) => false
   }
 }
 
@@ -396,7 +406,7 @@ pub fn Decoder.finish(self) fails Rejected {
   claim if fails Rejected(rejected) {
     if @is_between_messages() {
       @earlier_failure == rejected
-    } else if @status is :reading {
+    } else if @status is :waiting(_) {
       rejected == Rejected { reason: :truncated, offset: @position }
     } else {
       is_rejection(rejected, @state())
@@ -409,15 +419,16 @@ pub fn Decoder.finish(self) fails Rejected {
 // What `finish` would fail with.
 fn Decoder.failure(self) -> Rejected? {
   match @status {
-    :reading if @is_between_messages() => @earlier_failure
-    :reading => Rejected { reason: :truncated, offset: @position }
+    :waiting(_) if @is_between_messages() => @earlier_failure
+    :waiting(_) => Rejected { reason: :truncated, offset: @position }
+    :in_call => Rejected { reason: :interrupted, offset: @position }
     :done => none
     :rejected(rejected) => rejected
   }
 }
 
 // Whether the current message has had no bytes.
-internal fn Decoder.is_between_messages(self) -> Bool { @status is :reading and @position == 0 }
+internal fn Decoder.is_between_messages(self) -> Bool { @status is :waiting(_) and @position == 0 }
 
 fn Decoder.has_limits(self) -> Bool { paths.limits_in(@table) > 0 }
 
@@ -465,13 +476,11 @@ inline fn Decoder.decode<E>(
 
   proof unfold reader.read(@setup(is_skimming), @state(), chunk)
   match @status {
-    :reading => {}
+    :waiting(_) => @status = :in_call
+    :in_call => fail Rejected { reason: :interrupted, offset: @position }
     :done => return :done(0)
     :rejected(rejected) => fail rejected
   }
-
-  // This is only left in place if `visit` fails.
-  @status = :rejected(Rejected { reason: :interrupted, offset: @position })
 
   var at: Size = 0
   loop {
@@ -504,7 +513,7 @@ inline fn Decoder.decode<E>(
   }
 
   @position += chunk.size
-  @resume()
+  @end_call()
   skippable = @skippable()
   if skippable > 0 { :skip(skippable) } else { :more }
 }
@@ -518,7 +527,7 @@ inline fn Decoder.take_offer(edit self, chunk: ProofOnly<List<u8>>, at: Size) {
 
   spec before = @state_at(at)
   proof reading.skimming_twice_is_once(before)
-  if @has_offer(at) { @give_up() }
+  if @could_skip(at) { @give_up() }
   prove @state_at(at) == before.skimmed()
 }
 
@@ -578,11 +587,11 @@ inline fn Decoder.read_fields<E>(
   visit: fn(Field) fails E,
 ) -> Progress fails Rejected | E {
   proved require @is_inside(chunk, at) and @stack[@depth].shape is not :raw
-  proved require has_limits == @has_limits() and not (is_skimming and @has_offer(at))
+  proved require has_limits == @has_limits() and not (is_skimming and @could_skip(at))
 
   spec expected = (old self).outlook(is_skimming, chunk, old at)
 
-  claim @position == old @position and @status is not :reading
+  claim @position == old @position and @status is :in_call | :rejected(_)
   claim if succeeds {
     @is_after(result, chunk, at) and @outlook_after(result, is_skimming, chunk, at) == expected
   }
@@ -822,7 +831,7 @@ inline fn pass_unwanted(
 
 fn Decoder.open(edit self, frame: Frame, field: ProofOnly<Open>) {
   proved require @position <= frame.end <= @stack[@depth].end
-  proved require @status is not :reading and @stack[@depth].shape is not :raw
+  proved require @status is :in_call and @stack[@depth].shape is not :raw
   proved require frame.shape is :raw or @depth + 2 < @stack.size
   proved require @stack[@depth].start <= frame.start and agrees(@table, frame, field)
   proved require field.label
@@ -856,7 +865,7 @@ fn skip_depth_of(frame: Frame, stack: [Frame], depth: Size) -> Size {
 }
 
 inline fn Decoder.close<E>(edit self, visit: fn(Field) fails E) fails E {
-  proved require @status is not :reading and @depth > 0 and @held.size == 0
+  proved require @status is :in_call and @depth > 0 and @held.size == 0
   claim if succeeds { @state_at(0) == (old self).state_at(0).closed() }
   claim if succeeds {
     identical(self, Decoder {
@@ -872,7 +881,7 @@ inline fn Decoder.close<E>(edit self, visit: fn(Field) fails E) fails E {
 }
 
 fn Decoder.pop(edit self) {
-  proved require @status is not :reading and @depth > 0
+  proved require @status is :in_call and @depth > 0
   claim @depth == old @depth - 1
   claim identical(self, Decoder { ..old self, depth: @depth, open_fields: @open_fields })
   claim @open_fields == (old @open_fields)[..old @depth]

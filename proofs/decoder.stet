@@ -113,7 +113,7 @@ spec fn can_be_at(frame: Frame, held: PartialHeader, position: Int) -> Bool {
 
 // Whether the decoder can be at this place in a chunk that it's decoding.
 spec fn Decoder.is_inside(self, chunk: [u8], at: Int) -> Bool {
-  @status is not :reading
+  @status is :in_call
     and 0 <= at <= chunk.size
     and (at == 0 or @held.size == 0)
     and @counts.latest <= @position + at
@@ -125,7 +125,8 @@ spec fn Decoder.is_after(self, progress: Progress, chunk: [u8], at: Int) -> Bool
   match progress {
     :opened | :spent => @is_inside(chunk, at)
     :closed => @is_inside(chunk, at) and @held.size == 0
-    :starved => can_be_at(@stack[@depth], @held, @position + chunk.size)
+    :starved => @status is :in_call
+      and can_be_at(@stack[@depth], @held, @position + chunk.size)
       and @counts.latest <= @position + chunk.size
   }
 }
@@ -228,7 +229,7 @@ proof fn small_field_is_passed(
 // Whether a field with this number can begin in the innermost frame, and the table gives it this
 // node.
 spec fn Decoder.is_at_field(self, named: NodeId, number: FieldNumber) -> Bool {
-  @status is not :reading
+  @status is :in_call
     and @stack[@depth].shape is not :raw
     and named == paths.node(@table, @stack[@depth].node).child(number)
 }
