@@ -40,6 +40,15 @@ pub fn number_of(tag: u64) -> Int { Int(tag >> 2) }
 
 pub fn kind_of(tag: u64) -> u64 { tag & 3 }
 
+// This is for a field that isn't an integer.
+pub fn shape_of(tag: u64) -> Shape {
+  match kind_of(tag) {
+    format.bytes => :raw
+    format.counted => :counted
+    else => :marked
+  }
+}
+
 // Reads the header at a position. The input needs room for the longest one, so that each varint
 // takes a single load. Padding is safe: if the header ends inside the real bytes, the padding has
 // no effect, and otherwise the header's size is larger than they are.
@@ -70,18 +79,38 @@ pub fn PartialHeader.new() -> PartialHeader {
   PartialHeader { buffer: [0; max_header_size], size: 0 }
 }
 
-// Returns the header if the input completes it, and how many bytes of the input that took.
-// Otherwise it holds on to all of the input. The count's type rules out 0, which is how an
+// Returns the next header if the chunk completes it, and how many bytes from `at` that took.
+// Otherwise it holds on to the rest of the chunk. The count's type rules out 0, which is how an
 // importer's build knows that the decoder's loops end.
-pub fn PartialHeader.add(edit self, input: [u8]) -> (Header, HeaderSize)? {
-  spec joined = (old self).bytes() + input
+pub inline fn PartialHeader.complete(edit self, chunk: [u8], at: Size) -> (Header, HeaderSize)? {
+  require at <= chunk.size
+  claim @has_joined(old self, chunk[at..], result)
 
-  claim if result is some((_, used)) { used <= input.size }
-  claim match result {
-    some((header, used)) =>
-      headers.header(joined) == header.meaning() and old @size + used == header.size and @size == 0
+  if @size > 0 or at + max_header_size > chunk.size { return @add(chunk[at..]) }
+  header = read_header(chunk, at)
+  (header, header.size)
+}
+
+// Whether this is what's held, and what's found, once the input is joined to what was held before.
+spec fn PartialHeader.has_joined(
+  self,
+  before: PartialHeader,
+  input: [u8],
+  found: (Header, HeaderSize)?,
+) -> Bool {
+  joined = before.bytes() + input
+  match found {
+    some((header, used)) => headers.header(joined) == header.meaning()
+      and before.size + used == header.size
+      and @size == 0
     none => headers.header(joined) is none and @bytes() == joined
   }
+}
+
+// The slow way to complete a header, which copies it to where there's room for the longest one.
+fn PartialHeader.add(edit self, input: [u8]) -> (Header, HeaderSize)? {
+  claim if result is some((_, used)) { used <= input.size }
+  claim @has_joined(old self, input, result)
 
   before = @size
   added = input.first_items(max_header_size - before)

@@ -11,7 +11,7 @@ must terminate
 part proofs/decoder
 
 import ./counts { Counts }
-import ./format { FieldNumber, PartialHeader, Shape, max_header_size }
+import ./format { FieldNumber, Header, PartialHeader, Shape }
 import ./paths { NodeId }
 import ./proofs/counting
 import ./proofs/limits
@@ -577,7 +577,8 @@ fn Decoder.next_piece(self, chunk: [u8], at: Size) -> Piece {
   Piece { data, at: @position + at - frame.start, total: frame.end - frame.start }
 }
 
-// This is the hot loop. A field that's dealt with inside the chunk never touches the stack.
+// This is the hot loop, which reads the innermost container's fields. What it calls is inline, so
+// that the flags are constants there.
 inline fn Decoder.read_fields<E>(
   edit self,
   chunk: [u8],
@@ -601,16 +602,14 @@ inline fn Decoder.read_fields<E>(
     if result is :opened | :spent { at > old at } else { at >= old at and @depth == old @depth }
   }
 
-  base = @position
-  end = @stack[@depth].end - base
+  end = @stack[@depth].end - @position
   skips_counted = is_skimming and @depth + 2 < @stack.size
   loop {
     invariant at <= chunk.size  // This stands alone so that an importer's build can use it.
     invariant @is_inside(chunk, at) and at >= old at
     invariant @outlook(is_skimming, chunk, at) == expected
-    invariant @stack.size == old @stack.size
-      and @stack[@depth].shape is not :raw
-      and @stack[@depth].end == base + end
+    invariant @stack.size == old @stack.size and @position == old @position
+    invariant @depth == old @depth and @is_container_until(end)
     invariant not is_skimming or at == end or @stack[@depth].skip_depth == 0
     decreases chunk.size - at
 
@@ -632,95 +631,136 @@ inline fn Decoder.read_fields<E>(
     proof offer_is_right(self)
     proof reading.reads_header(@setup(is_skimming), @state_at(at), chunk[at..])
     offset = @header_offset(at)
-    (header, used) = if @held.size == 0 and at + max_header_size <= chunk.size {
-      whole = format.read_header(chunk, at)
-      (whole, whole.size)
-    } else if @held.add(chunk[at..]) is some(joined) {
-      joined
-    } else {
+    (header, used) = @held.complete(chunk, at) else {
       if chunk.size >= end { @reject(:overrun, offset) }
       return :starved
     }
 
     if at + used > end { @reject(:overrun, offset) }
     at += used
-    spec setup = @setup(is_skimming)
-    spec next = reader.read_header(setup, @state_at(at), header.meaning(), offset)
-    prove reader.read(setup, next, chunk[at..]) == expected
-    proof reading.stays_ended(setup, next, chunk[at..])
+    prove @outlook_from(header, offset, is_skimming, chunk, at) == expected
 
     number = format.number_of(header.tag)
     if number == 0 {
+      spec next = @state_after(header, offset, is_skimming, at)
+      proof reading.stays_ended(@setup(is_skimming), next, chunk[at..])
       if header.tag != format.end_marker { @reject(:bad_tag, offset) }
       if @stack[@depth].shape is :counted { @reject(:stray_end, offset) }
       return :closed
     }
 
-    spec before = @state_at(at)
-    spec field = reader.field_of(setup, before, header.meaning(), offset)
-    node = @match_field(container.child(number), has_limits, proof_only(number))
-    proof offer_is_right(self)
-    proof limits.starts_spent_if_irrelevant(setup.paths, field.place)
-    prove field.label == label_at(@table, @stack, node, number, offset, @depth)
-    is_last = has_limits and is_skimming and @stack[@depth].skip_depth > 0
-    kind = format.kind_of(header.tag)
-    if kind == format.integer {
-      deliver(
-        @field(node, number, offset, @depth, :integer(header.argument)),
-        edit @delivered,
-        visit,
-      )
-      prove @is_inside(chunk, at) and @outlook(is_skimming, chunk, at) == expected
-      if is_last { return :spent }
-      continue
-    }
-
-    if header.argument > u64(end - at) { @reject(:overrun, offset) }
-    length = Int(header.argument)
-    if kind != format.bytes and @depth + 2 == @stack.size { @reject(:too_deep, offset) }
-    is_raw =
-      kind == format.bytes or (is_skimming and kind == format.counted and node == paths.unwanted)
-
-    // An offer may start inside the last field that's read, so its contents are left to `decode`.
-    if is_raw and at + length <= chunk.size and (length == 0 or not is_last) {
-      proof reading.reads_value(setup, before, header.meaning(), offset, chunk[at..])
-      piece = Piece { data: chunk[at..at + length], at: 0, total: length }
-      deliver(@field(node, number, offset, @depth, :bytes(piece)), edit @delivered, visit)
-      at += length
-      prove @is_inside(chunk, at) and @outlook(is_skimming, chunk, at) == expected
-      if is_last { return :spent }
-      continue
-    }
-
-    shape: Shape = if kind == format.bytes {
-      :raw
-    } else if kind == format.counted {
-      :counted
-    } else {
-      :marked
-    }
-
-    child_end = if shape is :marked { end } else { at + length }
-    is_spent = if shape is :raw {
-      paths.node(@table, node).path is none
-    } else {
-      node == paths.unwanted
-    }
-
-    proof nesting.opening_stays_nested(setup, before, header.meaning(), offset)
-    @open(
-      Frame { shape, node, number, offset, start: base + at, end: base + child_end, is_spent },
-      proof_only(field),
-    )
-
-    if shape is not :raw { deliver(@innermost_field(:begin), edit @delivered, visit) }
-    prove @is_inside(chunk, at) and @state_at(at) == next
-    return :opened
+    named = container.child(number)
+    progress =
+      @read_field(header, offset, named, chunk, edit at, end, is_skimming, has_limits, visit)
+    if progress is some(reason) { return reason }
   }
 
   proof reading.stops_at_end(@setup(is_skimming), @state_at(at), chunk[at..])
-  if @stack[@depth].shape is :marked { @reject(:unclosed, base + at) }
+  if @stack[@depth].shape is :marked { @reject(:unclosed, @position + at) }
   :closed
+}
+
+// Acts on the field whose header ends at `at`, in a container that ends at `end`. An integer, or
+// raw contents that are all in the chunk, are dealt with here and never touch the stack. Returns
+// none if the container's next field can be read straight away.
+inline fn Decoder.read_field<E>(
+  edit self,
+  header: Header,
+  offset: Offset,
+  named: NodeId,
+  chunk: [u8],
+  edit at: Size,
+  end: Int,
+  is_skimming: Bool,
+  has_limits: Bool,
+  visit: fn(Field) fails E,
+) -> Progress? fails Rejected | E {
+  proved require @is_after_header(header, named, chunk, at) and @is_container_until(end)
+  proved require has_limits == @has_limits() and not (is_skimming and @stack[@depth].skip_depth > 0)
+
+  spec setup = (old self).setup(is_skimming)
+  spec before = (old self).state_at(old at)
+  spec next = (old self).state_after(header, offset, is_skimming, old at)
+  spec expected = (old self).outlook_from(header, offset, is_skimming, chunk, old at)
+
+  claim @position == old @position and @status is :in_call | :rejected(_)
+  claim if succeeds {
+    @is_inside(chunk, at) and at >= old at and @outlook(is_skimming, chunk, at) == expected
+  }
+
+  claim if fails Rejected(rejected) { @state() == expected and is_rejection(rejected, expected) }
+  claim if succeeds {
+    match result {
+      some(progress) => progress is :opened | :spent
+      none => @depth == old @depth
+        and @is_container_until(end)
+        and not (is_skimming and @stack[@depth].skip_depth > 0)
+    }
+  }
+
+  spec field = reader.field_of(setup, before, header.meaning(), offset)
+  proof offer_is_right(self)
+  proof reading.stays_ended(setup, next, chunk[at..])
+  number = format.number_of(header.tag)
+  node = @match_field(named, has_limits, proof_only(number))
+  proof offer_is_right(self)
+  proof limits.starts_spent_if_irrelevant(setup.paths, field.place)
+  prove field.label == label_at(@table, @stack, node, number, offset, @depth)
+
+  // If this field used up its container's last limit, skimming has to take the offer that follows.
+  starts_offer = has_limits and is_skimming and @stack[@depth].skip_depth > 0
+  kind = format.kind_of(header.tag)
+  if kind == format.integer {
+    deliver(@field(node, number, offset, @depth, :integer(header.argument)), edit @delivered, visit)
+    return if starts_offer { :spent } else { none }
+  }
+
+  if header.argument > u64(end - at) { @reject(:overrun, offset) }
+  if kind != format.bytes and @depth + 2 == @stack.size { @reject(:too_deep, offset) }
+  length = Int(header.argument)
+  is_raw =
+    kind == format.bytes or (is_skimming and kind == format.counted and node == paths.unwanted)
+
+  // That offer may start inside the field's contents, so those are left to `decode`.
+  if is_raw and at + length <= chunk.size and (length == 0 or not starts_offer) {
+    proof reading.reads_value(setup, before, header.meaning(), offset, chunk[at..])
+    piece = Piece { data: chunk[at..at + length], at: 0, total: length }
+    deliver(@field(node, number, offset, @depth, :bytes(piece)), edit @delivered, visit)
+    at += length
+    return if starts_offer { :spent } else { none }
+  }
+
+  proof nesting.opening_stays_nested(setup, before, header.meaning(), offset)
+  frame = child_frame(@table, header, offset, node, @position + at, @position + end)
+  @open(frame, proof_only(field))
+  if frame.shape is not :raw { deliver(@innermost_field(:begin), edit @delivered, visit) }
+  prove @is_inside(chunk, at) and @state_at(at) == next
+  :opened
+}
+
+// The frame for a bytes field or a container, whose contents begin at `start` and fit its parent.
+inline fn child_frame(
+  table: Table,
+  header: Header,
+  offset: Offset,
+  node: NodeId,
+  start: Offset,
+  parent_end: Offset,
+) -> Frame {
+  shape = format.shape_of(header.tag)
+  Frame {
+    shape,
+    node,
+    number: format.number_of(header.tag),
+    offset,
+    start,
+    end: if shape is :marked { parent_end } else { start + Int(header.argument) },
+    is_spent: if shape is :raw {
+      paths.node(table, node).path is none
+    } else {
+      node == paths.unwanted
+    },
+  }
 }
 
 // Counts a field of the innermost frame against its step's limit, if there is one. `named` is the

@@ -131,12 +131,24 @@ spec fn Decoder.is_after(self, progress: Progress, chunk: [u8], at: Int) -> Bool
   }
 }
 
-// Whether the innermost frame is a container with this node, which ends here in the chunk.
+// Whether the innermost frame is a container, which ends here in the chunk.
+spec fn Decoder.is_container_until(self, end: Int) -> Bool {
+  @stack[@depth].shape is not :raw and end == @stack[@depth].end - @position
+}
+
+// The same, where it has this node.
 spec fn Decoder.has_innermost(self, container: paths.Node, end: Int) -> Bool {
-  frame = @stack[@depth]
-  frame.shape is not :raw
-    and identical(container, paths.node(@table, frame.node))
-    and end == frame.end - @position
+  @is_container_until(end) and identical(container, paths.node(@table, @stack[@depth].node))
+}
+
+// Whether a field's header can have just ended here, with a number that leads to this node.
+spec fn Decoder.is_after_header(self, header: Header, named: NodeId, chunk: [u8], at: Int) -> Bool {
+  @is_inside(chunk, at)
+    and @held.size == 0
+    and max(@stack[@depth].start, @counts.latest) < @position + at
+    and header.tag >= 4
+    and (header.tag % 4 != 3 or header.argument == 0)
+    and @is_at_field(named, header.tag / 4)
 }
 
 // What the plain reader would make of the rest of the chunk. No step of `decode` changes it.
@@ -146,7 +158,31 @@ spec fn Decoder.outlook(self, is_skimming: Bool, chunk: [u8], at: Int) -> State 
   reader.read(@setup(is_skimming), @state_at(at), chunk[at..])
 }
 
-// The same, where `decode` has yet to act on a step.
+// The same, where a header has just ended and the decoder has yet to act on it.
+spec fn Decoder.outlook_from(
+  self,
+  header: Header,
+  offset: Int,
+  is_skimming: Bool,
+  chunk: [u8],
+  at: Int,
+) -> State {
+  require 0 <= at <= chunk.size
+
+  reader.read(@setup(is_skimming), @state_after(header, offset, is_skimming, at), chunk[at..])
+}
+
+spec fn Decoder.state_after(
+  self,
+  header: Header,
+  offset: Int,
+  is_skimming: Bool,
+  at: Int,
+) -> State {
+  reader.read_header(@setup(is_skimming), @state_at(at), header.meaning(), offset)
+}
+
+// The outlook, where `decode` has yet to act on a step.
 spec fn Decoder.outlook_after(
   self,
   progress: Progress,
