@@ -267,11 +267,7 @@ pub fn Decoder.push<E>(edit self, chunk: [u8], visit: fn(Field) fails E) -> Requ
   claim if succeeds and result is :skip(size) { 0 < size == @skippable() }
   claim if succeeds and result is :done(used) { used <= chunk.size }
 
-  if @has_limits() {
-    @decode_with_limits(chunk, false, visit)
-  } else {
-    @decode(chunk, false, false, visit)
-  }
+  @decode(chunk, visit, is_skimming: false)
 }
 
 // Like `push`, but it honors skip requests itself as far as the chunk goes. That's faster, and
@@ -290,11 +286,7 @@ pub fn Decoder.skim<E>(edit self, chunk: [u8], visit: fn(Field) fails E) -> Requ
   claim if succeeds and result is :skip(size) { 0 < size == @skippable() }
   claim if succeeds and result is :done(used) { used <= chunk.size }
 
-  if @has_limits() {
-    @decode_with_limits(chunk, true, visit)
-  } else {
-    @decode(chunk, true, false, visit)
-  }
+  @decode(chunk, visit, is_skimming: true)
 }
 
 // Returns how many of the next bytes may be left out. They reach to the end of the outermost
@@ -341,7 +333,7 @@ fn Decoder.give_up(edit self) {
 
   @open_fields = proof_only(@state_at(0).given_up(@stack[@depth].skip_depth).open)
 
-  // The `min` changes nothing, but it lets an importer's build see that `decode`'s loop ends.
+  // The `min` changes nothing, but it lets an importer's build see that `read_chunk`'s loop ends.
   @depth = min(@stack[@depth].skip_depth, @depth)
   @stack[@depth].shape = :raw
   @held = PartialHeader()
@@ -432,37 +424,45 @@ internal fn Decoder.is_between_messages(self) -> Bool { @status is :waiting(_) a
 
 fn Decoder.has_limits(self) -> Bool { paths.limits_in(@table) > 0 }
 
-// This is a second copy of the loop, so that counting costs nothing if the table has no limits.
-fn Decoder.decode_with_limits<E>(
-  edit self,
-  chunk: [u8],
-  is_skimming: Bool,
-  visit: fn(Field) fails E,
-) -> Request fails Rejected | E {
-  proved require @has_limits()
-
-  spec expected = reader.read((old self).setup(is_skimming), (old self).state(), chunk)
-
-  claim if succeeds {
-    @state() == expected and @asks_for(result, old @position, chunk)
-  }
-
-  claim if fails Rejected(rejected) { @state() == expected and is_rejection(rejected, expected) }
-
-  // As in `push`, these are for an importer's guards.
-  claim if succeeds and result is :skip(size) { 0 < size == @skippable() }
-  claim if succeeds and result is :done(used) { used <= chunk.size }
-
-  @decode(chunk, is_skimming, true, visit)
-}
-
-// While a chunk is being decoded, `position` stays at its start, and `at` is the place in it.
+// Chooses the loop for `push` or `skim`. `read_chunk` is compiled once for tables with limits and
+// once for those without, so that counting costs nothing there.
 inline fn Decoder.decode<E>(
   edit self,
   chunk: [u8],
+  visit: fn(Field) fails E,
+  is_skimming: Bool,
+) -> Request fails Rejected | E {
+  if @has_limits() {
+    @read_chunk_with_limits(chunk, visit, is_skimming)
+  } else {
+    @read_chunk(chunk, visit, is_skimming, has_limits: false)
+  }
+}
+
+// This isn't inline, so that the two loops aren't in one function. If they are, the one without
+// limits runs about a tenth more instructions on small chunks.
+fn Decoder.read_chunk_with_limits<E>(
+  edit self,
+  chunk: [u8],
+  visit: fn(Field) fails E,
+  is_skimming: Bool,
+) -> Request fails Rejected | E {
+  proved require @has_limits()
+
+  // An importer's build doesn't look inside this function, so it needs `push`'s short claims here.
+  claim if succeeds and result is :skip(size) { 0 < size == @skippable() }
+  claim if succeeds and result is :done(used) { used <= chunk.size }
+
+  @read_chunk(chunk, visit, is_skimming, has_limits: true)
+}
+
+// While a chunk is being read, `position` stays at its start, and `at` is the place in it.
+inline fn Decoder.read_chunk<E>(
+  edit self,
+  chunk: [u8],
+  visit: fn(Field) fails E,
   is_skimming: Bool,
   has_limits: Bool,
-  visit: fn(Field) fails E,
 ) -> Request fails Rejected | E {
   proved require has_limits == @has_limits()
 
@@ -721,7 +721,7 @@ inline fn Decoder.read_field<E>(
   is_raw =
     kind == format.bytes or (is_skimming and kind == format.counted and node == paths.unwanted)
 
-  // That offer may start inside the field's contents, so those are left to `decode`.
+  // That offer may start inside the field's contents, so those are left to `read_chunk`.
   if is_raw and at + length <= chunk.size and (length == 0 or not starts_offer) {
     proof reading.reads_value(setup, before, header.meaning(), offset, chunk[at..])
     piece = Piece { data: chunk[at..at + length], at: 0, total: length }

@@ -120,7 +120,7 @@ spec fn Decoder.is_inside(self, chunk: [u8], at: Int) -> Bool {
     and can_be_at(@stack[@depth], @held, @position + at)
 }
 
-// Whether a step of `decode` left the decoder ready for the next one.
+// Whether a step of `read_chunk` left the decoder ready for the next one.
 spec fn Decoder.is_after(self, progress: Progress, chunk: [u8], at: Int) -> Bool {
   match progress {
     :opened | :spent => @is_inside(chunk, at)
@@ -151,7 +151,7 @@ spec fn Decoder.is_after_header(self, header: Header, named: NodeId, chunk: [u8]
     and @is_at_field(named, header.tag / 4)
 }
 
-// What the plain reader would make of the rest of the chunk. No step of `decode` changes it.
+// What the plain reader would make of the rest of the chunk. No step of `read_chunk` changes it.
 spec fn Decoder.outlook(self, is_skimming: Bool, chunk: [u8], at: Int) -> State {
   require 0 <= at <= chunk.size
 
@@ -182,7 +182,7 @@ spec fn Decoder.state_after(
   reader.read_header(@setup(is_skimming), @state_at(at), header.meaning(), offset)
 }
 
-// The outlook, where `decode` has yet to act on a step.
+// The outlook, where `read_chunk` has yet to act on a step.
 spec fn Decoder.outlook_after(
   self,
   progress: Progress,
