@@ -112,7 +112,10 @@ type Status =
   | done
   | rejected(Rejected)
 
-// Decodes one message at a time.
+const no_header = PartialHeader()
+
+// Decodes one message at a time. A field with a default goes back to it in `next_message`, except
+// for `earlier_failure`.
 pub type Decoder {
   table: Table,
   status: Status = :waiting(0),
@@ -128,7 +131,7 @@ pub type Decoder {
   stack: List<Frame>,
   depth: Size = 0,
 
-  held: PartialHeader = PartialHeader(),
+  held: PartialHeader = no_header,
   counts: Counts,
 
   // The stack as the plain reader would have it, and all that has come out of this message.
@@ -225,14 +228,17 @@ pub fn Decoder.new(table: Table, max_depth: u32 = default_max_depth) -> Decoder 
 // or partway through a message, whose rest is then never checked. It allocates nothing.
 pub fn Decoder.next_message(edit self) {
   claim @state() == reader.start(@setup(false).paths) and @setup(false) == (old self).setup(false)
-  claim @is_between_messages()
+  claim @has_had_no_bytes()
 
+  // This repeats `new`'s state, and both are proved to give `reader.start`, so they can't drift
+  // apart. They can't share a constructor. Passing it the stack and the counts would be a copy to
+  // the check of `never allocates`, and would be slower on small messages.
   @earlier_failure = @failure()
   @status = :waiting(0)
   @position = 0
   @stack[0] = message_frame(@table)
   @depth = 0
-  @held = PartialHeader()
+  @held = no_header
   @counts.clear()
   @open_fields = proof_only(reader.start(@table.paths).open)
   @delivered = proof_only([])
@@ -336,7 +342,7 @@ fn Decoder.give_up(edit self) {
   // The `min` changes nothing, but it lets an importer's build see that `read_chunk`'s loop ends.
   @depth = min(@stack[@depth].skip_depth, @depth)
   @stack[@depth].shape = :raw
-  @held = PartialHeader()
+  @held = no_header
 }
 
 // Tells the decoder that the next `size` bytes are being left out. If that's fewer than it offered,
@@ -393,10 +399,9 @@ pub fn Decoder.is_satisfied(self) -> Bool {
 // Call this when the input has ended. It fails unless the last message that had any bytes was
 // decoded whole, even if `next_message` has been called since.
 pub fn Decoder.finish(self) fails Rejected {
-  claim succeeds
-    == if @is_between_messages() { @earlier_failure is none } else { @state().is_done() }
+  claim succeeds == if @has_had_no_bytes() { @earlier_failure is none } else { @state().is_done() }
   claim if fails Rejected(rejected) {
-    if @is_between_messages() {
+    if @has_had_no_bytes() {
       @earlier_failure == rejected
     } else if @status is :waiting(_) {
       rejected == Rejected { reason: :truncated, offset: @position }
@@ -411,7 +416,7 @@ pub fn Decoder.finish(self) fails Rejected {
 // What `finish` would fail with.
 fn Decoder.failure(self) -> Rejected? {
   match @status {
-    :waiting(_) if @is_between_messages() => @earlier_failure
+    :waiting(_) if @has_had_no_bytes() => @earlier_failure
     :waiting(_) => Rejected { reason: :truncated, offset: @position }
     :in_call => Rejected { reason: :interrupted, offset: @position }
     :done => none
@@ -419,8 +424,8 @@ fn Decoder.failure(self) -> Rejected? {
   }
 }
 
-// Whether the current message has had no bytes.
-internal fn Decoder.is_between_messages(self) -> Bool { @status is :waiting(_) and @position == 0 }
+// This speaks of the current message, so it's true of a new decoder and just after `next_message`.
+internal fn Decoder.has_had_no_bytes(self) -> Bool { @status is :waiting(_) and @position == 0 }
 
 fn Decoder.has_limits(self) -> Bool { paths.limits_in(@table) > 0 }
 

@@ -238,7 +238,7 @@ pub fn reads_next_as_new(
   var fresh = Decoder.new(table, max_depth), has_had_bytes = false
   for (call, input) in calls {
     invariant are_in_step(decoder, fresh)
-    invariant decoder.is_between_messages() == not has_had_bytes
+    invariant decoder.has_had_no_bytes() == not has_had_bytes
     invariant has_had_bytes or decoder.state() == reader.start(table.paths)
     invariant has_had_bytes or failure_of_finish(decoder) == before
 
@@ -294,11 +294,11 @@ fn gives_bytes(call: Call, input: [u8]) -> Bool {
 type Answer = asked(Request) | rejected(Rejected) | skipped
 
 fn answer(edit decoder: Decoder, call: Call, input: [u8]) -> Answer {
-  proved require not decoder.is_between_messages()
+  proved require not decoder.has_had_no_bytes()
     or decoder.state() == reader.start(decoder.setup(false).paths)
-  claim decoder.is_between_messages()
-    == ((old decoder).is_between_messages() and not gives_bytes(call, input))
-  claim if decoder.is_between_messages() {
+  claim decoder.has_had_no_bytes()
+    == ((old decoder).has_had_no_bytes() and not gives_bytes(call, input))
+  claim if decoder.has_had_no_bytes() {
     failure_of_finish(decoder) == failure_of_finish(old decoder)
   }
 
