@@ -1,11 +1,22 @@
-// This file is only here for its proofs. It has no "pub module" line, so the package's users can't
-// import it.
-import ./nestpush { Decoder, Offset, Rejected, Request, Step, Table }
+// The package's promises. Each is a function that makes real calls, and claims what comes of them.
+// The few helpers that they share come last, and the steps of their proofs are in proofs/.
+//
+// This file has no "pub module" line, so the package's users can't import it.
+
+part proofs/calls
+
+import ./nestpush { Decoder, Field, Offset, Rejected, Request, Step, Table }
 import ./proofs/nesting
 import ./proofs/promises
 import ./proofs/reading
 import ./rules/headers
 import ./rules/reader { read }
+
+// A caller's next move. It may push or skim up to this many bytes of some input, skip up to this
+// many of those that are offered, or start on the next message.
+pub type Call = push(Size) | skim(Size) | skip(Offset) | next_message
+
+pub type CallInMessage = Call where it is not :next_message
 
 // A child that claims more bytes than any enclosing container has left is rejected at its header.
 // The header may have begun in an earlier chunk, and this one may end with it. Nothing comes out
@@ -59,13 +70,9 @@ pub fn offers_nothing_wanted(edit decoder: Decoder, bytes: [u8]) {
   _ = decoder.push(bytes, _ => {})
 }
 
-// A caller's next move within a message: to push or skim this many bytes, or to skip as many of
-// them as it may.
-pub type Call = push(Size) | skim(Size) | skip(Offset)
-
 // Once the decoder says that it's satisfied, nothing more comes out, whatever calls follow and
 // whatever bytes each is given.
-pub fn gives_nothing_once_satisfied(edit decoder: Decoder, calls: [(Call, List<u8>)]) {
+pub fn gives_nothing_once_satisfied(edit decoder: Decoder, calls: [(CallInMessage, List<u8>)]) {
   claim if (old decoder).is_satisfied() { decoder.state().events == (old decoder).state().events }
 
   if not decoder.is_satisfied() { return }
@@ -76,29 +83,8 @@ pub fn gives_nothing_once_satisfied(edit decoder: Decoder, calls: [(Call, List<u
     // So nothing has come out yet.
     invariant decoder.state().events == (old decoder).state().events
 
-    call_when_spent(edit decoder, call, input) catch _ {}
-  }
-}
-
-fn call_when_spent(edit decoder: Decoder, call: Call, input: [u8]) {
-  proved require reader.are_spent_from(decoder.state().open, 0)
-  claim reader.are_spent_from(decoder.state().open, 0)
-  claim decoder.state().events == (old decoder).state().events
-
-  match call {
-    :push(size) => {
-      proof promises.stays_spent(decoder.setup(false), decoder.state(), input.first_items(size))
-      _ = decoder.push(input.first_items(size), _ => {})
-    }
-    :skim(size) => {
-      proof promises.stays_spent(decoder.setup(true), decoder.state(), input.first_items(size))
-      _ = decoder.skim(input.first_items(size), _ => {})
-    }
-    :skip(most) => {
-      size = min(most, decoder.skippable())
-      proof promises.skip_stays_spent(decoder.setup(false), decoder.state(), size)
-      decoder.skip(size)
-    }
+    proof call_stays_spent(decoder, call, input)
+    _ = answer(edit decoder, call, input)
   }
 }
 
@@ -108,7 +94,7 @@ pub fn gives_same_values(
   table: Table,
   max_depth: u32,
   message: [u8],
-  calls: [Call],
+  calls: [CallInMessage],
 ) -> ProofOnly<Bool> {
   claim succeeds and result
 
@@ -119,7 +105,7 @@ pub fn gives_same_values(
   for call in calls {
     invariant is_on_course(decoder, message, fed.state())
 
-    make_call(edit decoder, message, message.size, call, proof_only(fed.state()))
+    continue_message(edit decoder, message, message.size, call, proof_only(fed.state()))
   }
 
   _ = decoder.push(message[decoder.position..], _ => {})
@@ -134,7 +120,7 @@ pub fn refuses_cut_message(
   max_depth: u32,
   message: [u8],
   cut: Size,
-  calls: [Call],
+  calls: [CallInMessage],
 ) -> Bool {
   claim succeeds and result
 
@@ -145,80 +131,12 @@ pub fn refuses_cut_message(
   for call in calls {
     invariant is_on_course(decoder, message, fed.state()) and not decoder.state().is_done()
 
-    make_call(edit decoder, message, cut, call, proof_only(fed.state()))
+    continue_message(edit decoder, message, cut, call, proof_only(fed.state()))
     proof reading.stays_ended(decoder.setup(false), decoder.state(), message[decoder.position..])
   }
 
   decoder.finish() catch _ { return true }
   false
-}
-
-// Whether pushing the rest of the message would finish it, with this result.
-spec fn is_on_course(decoder: Decoder, message: [u8], whole: reader.State) -> Bool {
-  whole.is_done()
-    and decoder.position <= message.size
-    and read(decoder.setup(false), decoder.state(), message[decoder.position..]) == whole
-}
-
-// Makes a call, whose chunk stops at `cut` if it would go past there.
-fn make_call(
-  edit decoder: Decoder,
-  message: [u8],
-  cut: Size,
-  call: Call,
-  whole: ProofOnly<reader.State>,
-) {
-  proved require is_on_course(decoder, message, whole)
-  claim succeeds and is_on_course(decoder, message, whole)
-  claim (old decoder).state().is_done() or not decoder.state().is_done() or decoder.position <= cut
-
-  rest = message[decoder.position..]
-  available = rest.first_items(max(cut - decoder.position, 0))
-  match call {
-    :push(size) => push_next(edit decoder, message, available.first_items(size).size, whole)
-    :skim(size) => skim_next(edit decoder, message, available.first_items(size).size, whole)
-    :skip(most) => {
-      size = min(most, decoder.skippable())
-      proof promises.skip_changes_nothing(decoder.setup(false), decoder.state(), rest, size)
-      decoder.skip(size)
-    }
-  }
-}
-
-fn push_next(edit decoder: Decoder, message: [u8], size: Size, whole: ProofOnly<reader.State>) {
-  proved require is_on_course(decoder, message, whole) and decoder.position + size <= message.size
-  claim succeeds and is_on_course(decoder, message, whole)
-  claim decoder.position <= old decoder.position + size
-  claim size > 0 or (old decoder).state().is_done() or not decoder.state().is_done()
-
-  rest = message[decoder.position..]
-  spec setup = decoder.setup(false)
-  spec after = read(setup, decoder.state(), rest[..size])
-  proof {
-    reading.reads_in_turn(setup, decoder.state(), rest[..size], rest[size..])
-    reading.needs_a_byte_to_end(setup, decoder.state())
-    reading.stays_ended(setup, after, rest[size..])
-  }
-
-  _ = decoder.push(rest[..size], _ => {})
-}
-
-fn skim_next(edit decoder: Decoder, message: [u8], size: Size, whole: ProofOnly<reader.State>) {
-  proved require is_on_course(decoder, message, whole) and decoder.position + size <= message.size
-  claim succeeds and is_on_course(decoder, message, whole)
-  claim decoder.position <= old decoder.position + size
-  claim size > 0 or (old decoder).state().is_done() or not decoder.state().is_done()
-
-  rest = message[decoder.position..]
-  spec setup = decoder.setup(false)
-  spec before = decoder.state().skipped(0)
-  proof {
-    promises.skip_changes_nothing(setup, decoder.state(), rest, 0)
-    promises.skim_changes_nothing(setup, before, rest[..size], rest[size..])
-    reading.needs_a_byte_to_end(decoder.setup(true), before)
-  }
-
-  _ = decoder.skim(rest[..size], _ => {})
 }
 
 // Whatever came before, each call on the next message gives the same values, offers and rejections
@@ -228,7 +146,7 @@ pub fn reads_next_as_new(
   edit decoder: Decoder,
   table: Table,
   max_depth: u32,
-  calls: [(Call, List<u8>)],
+  calls: [(CallInMessage, List<u8>)],
 ) -> ProofOnly<Bool> {
   proved require decoder.setup(false) == reader.Setup { paths: table.paths, max_depth }
   claim result
@@ -242,7 +160,7 @@ pub fn reads_next_as_new(
     invariant has_had_bytes or decoder.state() == reader.start(table.paths)
     invariant has_had_bytes or failure_of_finish(decoder) == before
 
-    if answer(edit decoder, call, input) != answer(edit fresh, call, input) {
+    if answer_from_start(edit decoder, call, input) != answer_from_start(edit fresh, call, input) {
       return proof_only(false)
     }
 
@@ -258,70 +176,19 @@ pub fn reads_next_as_new(
   )
 }
 
-// If `finish` would fail, it still does after any calls that give no bytes. With no call, this
-// starts on the next message.
-pub fn needs_bytes_to_finish(edit decoder: Decoder, calls: [Call?]) {
+// If `finish` would fail, it still does after any calls that give no bytes.
+pub fn needs_bytes_to_finish(edit decoder: Decoder, calls: [Call]) {
   claim if failure_of_finish(old decoder) is not none { failure_of_finish(decoder) is not none }
 
   if failure_of_finish(decoder) is none { return }
   for call in calls {
-    call_with_no_bytes(edit decoder, call) catch _ {}
+    invariant failure_of_finish(decoder) is not none
+
+    proof reading.needs_a_byte_to_end(decoder.setup(false), decoder.state())
+    proof reading.needs_a_byte_to_end(decoder.setup(true), decoder.state())
+    _ = answer(edit decoder, call, [])
   }
 }
-
-fn call_with_no_bytes(edit decoder: Decoder, call: Call?) {
-  proved require failure_of_finish(decoder) is not none
-  claim failure_of_finish(decoder) is not none
-
-  proof reading.needs_a_byte_to_end(decoder.setup(false), decoder.state())
-  proof reading.needs_a_byte_to_end(decoder.setup(true), decoder.state())
-  match call {
-    some(:push(_)) => _ = decoder.push([], _ => {})
-    some(:skim(_)) => _ = decoder.skim([], _ => {})
-    some(:skip(most)) => decoder.skip(min(most, decoder.skippable()))
-    none => decoder.next_message()
-  }
-}
-
-spec fn are_in_step(one: Decoder, other: Decoder) -> Bool {
-  one.setup(false) == other.setup(false) and one.state() == other.state()
-}
-
-fn gives_bytes(call: Call, input: [u8]) -> Bool {
-  call is :push(size) | :skim(size) and not input.first_items(size).is_empty()
-}
-
-type Answer = asked(Request) | rejected(Rejected) | skipped
-
-fn answer(edit decoder: Decoder, call: Call, input: [u8]) -> Answer {
-  proved require not decoder.has_had_no_bytes()
-    or decoder.state() == reader.start(decoder.setup(false).paths)
-  claim decoder.has_had_no_bytes()
-    == ((old decoder).has_had_no_bytes() and not gives_bytes(call, input))
-  claim if decoder.has_had_no_bytes() {
-    failure_of_finish(decoder) == failure_of_finish(old decoder)
-  }
-
-  match call {
-    :push(size) => Answer.asked(decoder.push(input.first_items(size), _ => {})) catch e {
-      :rejected(e)
-    }
-    :skim(size) => Answer.asked(decoder.skim(input.first_items(size), _ => {})) catch e {
-      :rejected(e)
-    }
-    :skip(most) => {
-      decoder.skip(min(most, decoder.skippable()))
-      :skipped
-    }
-  }
-}
-
-fn failure_of_finish(decoder: Decoder) -> Rejected? {
-  decoder.finish() catch e { return e }
-  none
-}
-
-data Refused {}
 
 // No list of paths and no limit on depth can make the setting up of a decoder panic or hang. It can
 // still run out of memory, as it does with the largest max_depth.
@@ -340,36 +207,56 @@ pub fn set_up_with_limits(paths: [List<Step>], max_depth: u32) -> Decoder {
 }
 
 // No call panics, hangs or allocates, whatever came before it. These claims can't go on `push`
-// itself, where they would also forbid a caller's `visit` to. With no call, it tries `finish`.
-pub fn use_any_call(edit decoder: Decoder, input: [u8], call: Call?) -> Int {
+// itself, where they would also forbid a caller's `visit` to.
+pub fn use_any_call(edit decoder: Decoder, input: [u8], call: Call) -> Int {
   claim never panics
   claim terminates
   claim never allocates
 
-  var last_number = 0
   _ = decoder.is_satisfied()
-  match call {
-    some(:push(size)) =>
-      _ = decoder.push(input.first_items(size), field => note(edit last_number, field))
-    some(:skim(size)) =>
-      _ = decoder.skim(input.first_items(size), field => note(edit last_number, field))
-    some(:skip(most)) => decoder.skip(min(most, decoder.skippable()))
-    none => decoder.finish()
-  }
+  _ = failure_of_finish(decoder)
+
+  // This `visit` both changes something and may fail, so that the proofs cover those that do.
+  var last_number = 0
+  _ = make_call(edit decoder, call, input, field => {
+    if field.number == last_number { fail Refused {} }
+    last_number = field.number
+  })
 
   last_number
 }
 
-pub fn start_on_next(edit decoder: Decoder) {
-  claim never panics
-  claim terminates
-  claim never allocates
+data Refused {}
 
-  decoder.next_message()
+// This is the only place where a Call is made. It returns the request, if that call gives one.
+fn make_call<E>(
+  edit decoder: Decoder,
+  call: Call,
+  input: [u8],
+  visit: fn(Field) fails E,
+) -> Request? fails Rejected | E {
+  match call {
+    :push(size) => return decoder.push(input.first_items(size), visit)
+    :skim(size) => return decoder.skim(input.first_items(size), visit)
+    :skip(most) => decoder.skip(min(most, decoder.skippable()))
+    :next_message => decoder.next_message()
+  }
+
+  none
 }
 
-// This visitor both changes something and may fail, so that the proofs cover those that do.
-fn note(edit last_number: Int, field: nestpush.Field) {
-  if field.number == last_number { fail Refused {} }
-  last_number = field.number
+type Answer = returned(Request?) | rejected(Rejected)
+
+// Makes a call, and says how it ended. What comes out is in the decoder's state.
+fn answer(edit decoder: Decoder, call: Call, input: [u8]) -> Answer {
+  Answer.returned(make_call(edit decoder, call, input, _ => {})) catch e { :rejected(e) }
+}
+
+fn gives_bytes(call: Call, input: [u8]) -> Bool {
+  call is :push(size) | :skim(size) and not input.first_items(size).is_empty()
+}
+
+fn failure_of_finish(decoder: Decoder) -> Rejected? {
+  decoder.finish() catch e { return e }
+  none
 }
