@@ -43,54 +43,65 @@ fn pick(file: Path?, paths: [Text]) {
   steps = paths.map(parse_path)
   may_stop_early = steps.any(path => path.any(step => step.limit is not none))
   var decoder = Decoder.new(Table.compile_limited(steps))
-  var input = io.reader_or_stdin(file), skipped = 0, left_over = 0
-  while input.next() is some(chunk) {
-    match decoder.skim(chunk, field => print_field(paths, field)) {
-      :more => {}
-      // A seek in a pipe would read on.
-      :skip(_) if may_stop_early and decoder.is_satisfied() => {}
-      :skip(size) => skipped += honor_skip(edit decoder, edit input, size)
-      :done(used) => {
-        left_over = chunk.size - used
-        break
-      }
-    }
-
-    if may_stop_early and decoder.is_satisfied() {
-      Console.print("stopped early: the rest is unchecked")
-      return
-    }
+  var input = io.reader_or_stdin(file)
+  (stop, skipped) = read_message(edit decoder, edit input, paths, may_stop_early)
+  if stop is :satisfied {
+    Console.print("stopped early: the rest is unchecked")
+    return
   }
 
   decoder.finish()
   Console.print("skipped {skipped.with_commas()} of {decoder.position.with_commas()} bytes")
 
   // On a pipe, this may wait for one more byte or the end.
-  if not may_stop_early and (left_over > 0 or input.fill(1) > 0) {
-    Console.print("more bytes follow the message")
-  }
+  if not may_stop_early and input.fill(1) > 0 { Console.print("more bytes follow the message") }
 }
 
 fn pick_from_each(file: Path?, paths: [Text]) {
   var decoder = Decoder.new(Table.compile_limited(paths.map(parse_path)))
   var input = io.reader_or_stdin(file), messages = 0
-  while input.fill(1) > 0 {
-    request = decoder.skim(input.buffered(), field => print_field(paths, field))
-
-    // What follows a message's end stays in the buffer for the next one.
-    input.skip(if request is :done(used) { used } else { input.buffered().size })
-    match request {
-      :more => {}
-      :skip(size) => _ = honor_skip(edit decoder, edit input, size)
-      :done(_) => {
-        messages += 1
-        Console.print("message {messages} ends at byte {input.position()}")
-        decoder.next_message()
-      }
-    }
+  loop {
+    (stop, _) = read_message(edit decoder, edit input, paths, may_stop_early: false)
+    if stop is :input_ended { break }
+    messages += 1
+    Console.print("message {messages} ends at byte {input.position()}")
+    decoder.next_message()
   }
 
   decoder.finish()
+}
+
+type Stop = message_ended | input_ended | satisfied
+
+// Prints one message's wanted fields, and leaves whatever follows it in the input. Returns why it
+// stopped, and how many bytes it skipped. It's inline since a log's messages may be tiny.
+inline fn read_message(
+  edit decoder: Decoder,
+  edit input: io.Reader,
+  paths: [Text],
+  may_stop_early: Bool,
+) -> (Stop, Int) {
+  var offered: Offset = 0, skipped = 0
+
+  // Each pass takes either a skip or a chunk, since either can satisfy the decoder.
+  while not (may_stop_early and decoder.is_satisfied()) {
+    if offered > 0 {
+      skipped += honor_skip(edit decoder, edit input, offered)
+      offered = 0
+      continue
+    }
+
+    if input.fill(1) == 0 { return (:input_ended, skipped) }
+    request = decoder.skim(input.buffered(), field => print_field(paths, field))
+    input.skip(if request is :done(used) { used } else { input.buffered().size })
+    match request {
+      :more => {}
+      :skip(size) => offered = size
+      :done(_) => return (:message_ended, skipped)
+    }
+  }
+
+  (:satisfied, skipped)
 }
 
 // Returns how many bytes were passed. If the input is too short for the skip, this stops at its
