@@ -1,4 +1,5 @@
-// Runs the real decoder, and records what it does in the model's terms.
+// The helpers that the decoder's tests share. They run the real decoder, and record what it does in
+// the model's terms.
 
 import codec
 import random { Rng }
@@ -33,22 +34,25 @@ pub fn parse(paths: Str) -> List<List<model.Step>> {
 
 fn whole_number(text: Str) -> Int { text.to_int() else panic("{text} isn't a number") }
 
-pub fn Run.new(paths: [List<Int>], max_depth: u32 = 64) -> Run {
-  Run { decoder: Decoder.new(Table.compile(paths), max_depth) }
-}
+// Paths with no limits go through `Table.compile`, as a user's would.
+pub fn compile(paths: Str) -> Table {
+  steps = parse(paths)
+  if not paths.has(':') {
+    return Table.compile(steps.map(path => path.map(step => step.number)))
+  }
 
-pub fn compile(paths: [List<model.Step>]) -> Table {
-  Table.compile_limited(paths.map(path => path.map(step => Step {
+  Table.compile_limited(steps.map(path => path.map(step => Step {
     number: step.number,
     limit: step.limit,
   })))
 }
 
-pub fn Run.limited(paths: [List<model.Step>], max_depth: u32 = 64) -> Run {
+pub fn start(paths: Str, max_depth: u32 = 64) -> Run {
   Run { decoder: Decoder.new(compile(paths), max_depth) }
 }
 
-pub fn start(paths: Str) -> Run { Run.limited(parse(paths)) }
+// A failure of the caller's own, for a `visit` to fail with.
+pub data Full {}
 
 pub fn hex(text: Str) -> List<u8> {
   codec.from_hex(text.replace(" ", "")) else panic("{text} isn't hex")
@@ -128,13 +132,13 @@ fn size_to_skip(habit: Habit, most: Size, edit rng: Rng) -> Size? {
 // Feeds the input to a new decoder.
 pub fn outcome(
   input: [u8],
-  paths: [List<model.Step>],
+  paths: Str,
   habit: Habit,
   largest: Size,
   edit rng: Rng,
   max_depth: u32 = 64,
 ) -> model.Outcome {
-  var run = Run.limited(paths, max_depth)
+  var run = start(paths, max_depth)
   run.feed(input, habit, largest, edit rng)
 }
 

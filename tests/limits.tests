@@ -2,11 +2,9 @@
 
 import random
 import ../nestpush { BadLimit, BadPath, Decoder, Rejected, Table }
-import ./driver { Habit, Run, hex, start, values }
+import ./driver { Full, Habit, Run, compile, hex, parse, start, values }
 import ./model
 import ./samples
-
-fn compile(paths: Str) -> Table { driver.compile(driver.parse(paths)) }
 
 test "a limit below 1 is refused" {
   expect compile("1:0") fails BadLimit.below_one(0)
@@ -135,11 +133,11 @@ test "it's satisfied as soon as the model is, and nothing is wanted after that" 
   for _ in 0..20 {
     message = samples.message(edit rng)
     paths = samples.paths(edit rng)
-    reading = model.read(message, paths)
+    reading = model.read(message, parse(paths))
     from = reading.satisfied_at else panic("a valid message satisfies by its end")
     expect reading.wanted.all(field => field.end <= from)
     for habit in Habit.all {
-      var run = Run.limited(paths)
+      var run = start(paths)
       _ = run.feed(message, habit, 8, edit rng)
       for (at, is_satisfied) in run.satisfied { expect is_satisfied == (at >= from) }
     }
@@ -195,10 +193,8 @@ test "pushing still finds damage after it's satisfied, and skimming passes over 
   expect values(pushed) == [:integer(7)] and values(skimmed) == [:integer(7)]
 }
 
-data Full {}
-
 test "it isn't satisfied after the caller's own failure" {
-  var decoder = Decoder.new(compile("1:1"))
+  var decoder = start("1:1").decoder
   expect decoder.push(hex("04 07"), _ => fail Full {}) fails Full {}
   expect not decoder.is_satisfied()
 }

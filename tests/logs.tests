@@ -3,11 +3,9 @@
 import random { Rng }
 import ../nestpush { Decoder, Rejected }
 import ../writer
-import ./driver { Habit, Run, hex, start, values }
+import ./driver { Full, Habit, Run, hex, parse, start, values }
 import ./model
 import ./samples
-
-data Full {}
 
 test "the rest of a chunk is read as the next message, with offsets from 0" {
   log = hex("04 07 00 04 08 00")
@@ -41,22 +39,15 @@ test "an offer and being satisfied don't carry over" {
   expect run.push(hex("04 08 00")) == :done(3) and values(run) == [:integer(7), :integer(8)]
 }
 
-test "a rejection doesn't carry over" {
-  var run = start("2")
-  expect run.push(hex("06 01 05")) fails Rejected { reason: :overrun, offset: 2 }
-  run.decoder.next_message()
-  expect run.push(hex("08 07 00")) == :done(3) and values(run) == [:integer(7)]
-}
-
 test "the greatest depth is kept" {
-  var run = Run.new([[2]], max_depth: 1)
+  var run = start("2", max_depth: 1)
   expect run.push(hex("07 00 00")) == :done(3)
   run.decoder.next_message()
   expect run.push(hex("07 07")) fails Rejected { reason: :too_deep, offset: 1 }
 }
 
 test "a greatest depth of 0 allows bytes, before and after a container is refused" {
-  var run = Run.new([[1]], max_depth: 0)
+  var run = start("1", max_depth: 0)
   expect run.push(hex("05 01 61")) == :more and values(run) == [:bytes(['a'], 1)]
   expect run.push(hex("06 00")) fails Rejected { reason: :too_deep, offset: 3 }
   run.decoder.next_message()
@@ -210,7 +201,7 @@ test "whatever came before, the next message reads as in a new decoder and the m
   for habit in Habit.all {
     paths = samples.paths(edit rng)
     max_depth = rng.below(7)
-    var run = Run.limited(paths, u32(max_depth))
+    var run = start(paths, u32(max_depth))
     for _ in 0..8 {
       // A stale count would show most easily in a second reading of the same message.
       message = any_message(edit rng)
@@ -220,7 +211,7 @@ test "whatever came before, the next message reads as in a new decoder and the m
       run.decoder.next_message()
       run = Run { decoder: run.decoder }
 
-      var fresh = Run.limited(paths, u32(max_depth)), same_rng = copy rng
+      var fresh = start(paths, u32(max_depth)), same_rng = copy rng
       expect run.decoder.is_satisfied() == fresh.decoder.is_satisfied()
       expect failure_of_finish(run.decoder) == before
       if message.is_empty() { continue }  // That's the log's end, and not a message.
@@ -229,7 +220,7 @@ test "whatever came before, the next message reads as in a new decoder and the m
       expect outcome == fresh.feed(message, habit, 12, edit same_rng)
       expect run.offers == fresh.offers and run.satisfied == fresh.satisfied
       options = model.Options { max_depth, lapses: run.lapses }
-      expect outcome == model.read(message, paths, options).outcome
+      expect outcome == model.read(message, parse(paths), options).outcome
       run.decoder.next_message()
     }
   }
@@ -244,7 +235,7 @@ test "a log that's read by an index finishes just if it ends where a message doe
   }
 
   for cut in List.filled_by(20, _ => rng.below(log.size)) + index.map(span => span.end) {
-    var decoder = Run.limited(samples.paths(edit rng)).decoder
+    var decoder = start(samples.paths(edit rng)).decoder
     for span in index {
       // The index is trusted, so a skip may pass the cut, and the messages after it get no bytes.
       loop {

@@ -2,12 +2,13 @@
 
 import random { Rng }
 import ../writer
+import ./driver { parse }
 import ./model
 
 const numbers: List<Int> = [1, 1, 1, 2, 2, 2, 31, 32, 5000, (1 << 62) - 1]
 
-// Half of the lists have no limits.
-pub fn paths(edit rng: Rng) -> List<List<model.Step>> {
+// Returns paths as `parse` reads them. Half of the lists have no limits.
+pub fn paths(edit rng: Rng) -> Text {
   var distinct = Set<List<Int>>()
   for _ in 0..rng.below(5) {
     distinct.add(List.filled_by(1 + rng.below(4), _ => any_number(edit rng)))
@@ -15,13 +16,16 @@ pub fn paths(edit rng: Rng) -> List<List<model.Step>> {
 
   has_limits = rng.below(2) == 0
   var limits = Map<List<Int>, Int>()  // Paths share the limits of the steps that they begin with.
-  distinct.keys().map(path => List.filled_by(path.size, at => {
-    limit = limits.get_or_insert(path[..=at], [0, 1, 1, 1, 1, 2, 2, 3][rng.below(8)])
-    model.Step {
-      number: path[at],
-      limit: if has_limits and limit > 0 { some(limit) } else { none },
-    }
-  }))
+  written = distinct.keys().map(path => {
+    steps = List.filled_by(path.size, at => {
+      limit = limits.get_or_insert(path[..=at], [0, 1, 1, 1, 1, 2, 2, 3][rng.below(8)])
+      if has_limits and limit > 0 { "{path[at]}:{limit}" } else { "{path[at]}" }
+    })
+
+    steps.join(".")
+  })
+
+  written.join(" ")
 }
 
 pub fn message(edit rng: Rng) -> List<u8> {
@@ -97,7 +101,7 @@ fn put_padded(edit out: List<u8>, value: u64) {
 test "the model accepts every sample" (seed: Int) {
   var rng = random.new(seed)
   whole = message(edit rng)
-  expect model.read(whole, paths(edit rng)).outcome.ending == :done(whole.size)
+  expect model.read(whole, parse(paths(edit rng))).outcome.ending == :done(whole.size)
 }
 
 test "damaged samples are rejected for every reason" {
