@@ -3,6 +3,12 @@ import server/scenarios {
   start_command, write_file,
 }
 
+// Has the demo write otters.bin, and returns what's in it.
+fn make_sample(video_bytes: Int) -> List<u8> {
+  _ = run_command("sample otters.bin {video_bytes}")
+  read_file_bytes("otters.bin") else panic("the sample wasn't written")
+}
+
 test "the demo picks three fields from its sample, and seeks over the video" with scenarios {
   scenarios.run(main, autostart: false, () => {
     expect run_command("sample otters.bin 100000") == CommandResult {}
@@ -39,8 +45,7 @@ test "pick shows the first 32 bytes of a piece" with scenarios {
 
 test "a sample's video may be empty" with scenarios {
   scenarios.run(main, autostart: false, () => {
-    _ = run_command("sample otters.bin 0")
-    sample = read_file_bytes("otters.bin") else panic("the sample wasn't written")
+    sample = make_sample(0)
     expect sample.size == 41
     stdout = "2.1: field 1 has 0 of its 0 bytes: \nskipped 0 of 41 bytes\n"
     expect run_command("pick otters.bin 2.1") == CommandResult { stdout }
@@ -74,8 +79,7 @@ test "a sample that's too large changes no file, wherever it's stopped" (room: R
 
 test "the demo fails on a file that ends in the video" with scenarios {
   scenarios.run(main, autostart: false, () => {
-    _ = run_command("sample otters.bin 100000")
-    whole = read_file_bytes("otters.bin") else panic("the sample wasn't written")
+    whole = make_sample(100_000)
     write_file("short.bin", whole[..50_000])
     result = run_command("pick short.bin 3.1")
     expect result.exit_code == 1 and result.stderr.contains("unfinished at byte 50000\n")
@@ -87,8 +91,7 @@ type Cut = Int where 0 <= it < 20_045
 
 test "the demo says where its input ended, whatever it was asked for" (cut: Cut) with scenarios {
   scenarios.run(main, autostart: false, () => {
-    _ = run_command("sample otters.bin 20000")
-    whole = read_file_bytes("otters.bin") else panic("the sample wasn't written")
+    whole = make_sample(20_000)
     write_file("short.bin", whole[..cut])
     error = "error: the input ended with the message unfinished at byte {cut}\n"
 
@@ -124,7 +127,7 @@ const stopped = "stopped early: the rest is unchecked\n"
 
 test "with a limit, the demo stops after the chunk that satisfies it" with scenarios {
   scenarios.run(main, autostart: false, () => {
-    _ = run_command("sample otters.bin 100000")
+    _ = make_sample(100_000)
     stdout = "1:1: field 1 has 14 of its 14 bytes: Otters at dawn\n{stopped}"
     expect run_command("pick otters.bin 1:1") == CommandResult { stdout }
 
@@ -144,7 +147,7 @@ test "the demo doesn't stop early if that chunk ends the message or is damaged" 
 
 test "with no paths, the demo still reads to the end" with scenarios {
   scenarios.run(main, autostart: false, () => {
-    _ = run_command("sample otters.bin 100000")
+    _ = make_sample(100_000)
     expect run_command("pick otters.bin").stdout == "skipped 95,928 of 100,045 bytes\n"
   })
 }
@@ -171,8 +174,7 @@ test "with no limit, pick accounts for all its input" (video: Video, after: List
     with scenarios {
   scenarios.run(main, autostart: false, () => {
     for size in [video, 4052, 4053, 4054] {
-      _ = run_command("sample otters.bin {size}")
-      sample = read_file_bytes("otters.bin") else panic("the sample wasn't written")
+      sample = make_sample(size)
       write_file("longer.bin", sample + after)
       ending = " of {sample.size.with_commas()} bytes\n"
         + if after.is_empty() { "" } else { more_follow }
@@ -250,8 +252,7 @@ test "with no paths, each still says where every message ends" with scenarios {
 
 test "each skips the video of two samples in a row" with scenarios {
   scenarios.run(main, autostart: false, () => {
-    _ = run_command("sample otters.bin 1000000")
-    sample = read_file_bytes("otters.bin") else panic("the sample wasn't written")
+    sample = make_sample(1_000_000)
     write_file("log.bin", sample + sample)
     stdout = """
       3.1: field 1 is 86400
@@ -267,8 +268,7 @@ test "each skips the video of two samples in a row" with scenarios {
 
 test "each fails at the place in its last message where a log was cut" (cut: Cut) with scenarios {
   scenarios.run(main, autostart: false, () => {
-    _ = run_command("sample otters.bin 20000")
-    sample = read_file_bytes("otters.bin") else panic("the sample wasn't written")
+    sample = make_sample(20_000)
     log = sample + sample[..cut]
     write_file("log.bin", log)
     stdout = "message 1 ends at byte 20045\n"

@@ -13,7 +13,15 @@ stet add "$package" acme/nestpush > added.txt 2>&1 || { cat added.txt; exit 1; }
 if grep -E 'unproved guard|may not terminate' added.txt; then exit 1; fi
 
 rm -f src/*.tests
-cat > src/main.stet <<'END'
+
+# Releases the program that's on standard input, which then has to print $1.
+release() {
+  cat > src/main.stet
+  stet release > released.txt 2>&1 || { cat released.txt; exit 1; }
+  test "$(out/main)" = "$1"
+}
+
+release "[0] 1" <<'END'
 import acme/nestpush { Decoder, Table }
 
 data TooMany {}
@@ -40,13 +48,11 @@ fn main() {
 END
 
 # It shouldn't have to repeat the package's proofs either.
-stet release > released.txt 2>&1 || { cat released.txt; exit 1; }
 if grep '^Proved' released.txt; then exit 1; fi
-test "$(out/main)" = "[0] 1"
 
 # A program may ask for proofs of its own, which then cover each call that it makes to the package.
 # So this one makes every call that there is, and acts on each kind of request.
-cat > src/main.stet <<'END'
+release "[1, 4, 0, 2, 2]" <<'END'
 must only panic explicitly
 must terminate
 
@@ -86,12 +92,9 @@ fn main() {
 }
 END
 
-stet release > released.txt 2>&1 || { cat released.txt; exit 1; }
-test "$(out/main)" = "[1, 4, 0, 2, 2]"
-
 # Releases a program that runs the code in $2, and then has to print the position $1.
 release_skipping() {
-  cat > src/main.stet <<END
+  release "$1" <<END
 must only panic explicitly
 
 import acme/nestpush { Decoder, Table }
@@ -102,9 +105,6 @@ fn main() {
   Console.print("{decoder.position}")
 }
 END
-
-  stet release > released.txt 2>&1 || { cat released.txt; exit 1; }
-  test "$(out/main)" = "$1"
 }
 
 release_skipping 2 '_ = decoder.push([0x09, 100], _ => {})
@@ -119,7 +119,7 @@ release_skipping 102 'if decoder.push([0x09, 100], _ => {}) is :skip(n) {
   }'
 
 # These functions take any decoder and any size, so they stand for every way to split an offer.
-cat > src/main.stet <<'END'
+release 408 <<'END'
 must only panic explicitly
 must terminate
 
@@ -160,9 +160,6 @@ fn main() {
   Console.print("{decoder.position}")
 }
 END
-
-stet release > released.txt 2>&1 || { cat released.txt; exit 1; }
-test "$(out/main)" = 408
 
 # README.md's examples print what they're said to.
 block() {
