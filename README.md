@@ -1,29 +1,38 @@
 # nestpush
-Picks a few fields out of a nested binary message that may be larger than memory, while its bytes are still arriving. You list the paths that you want and push chunks of any size. Wanted values come out as they pass, and the decoder tells you how many bytes you may skip unread.
+nestpush is a Stet package that picks a few fields out of a nested binary message, which may be larger than memory and may still be arriving. You list the fields that you want, and push the message's bytes in chunks of any size. The wanted values come out as they pass, and the decoder tells you how many bytes you may skip unread. Messages are in [the package's own format](#the-format), and it has the functions to write them too.
 
-Add it to a project with `stet add DIR acme/nestpush`, where DIR is this folder. That checks the proofs, which takes about a minute. This program reads the demo's sample (below), so its package.stet has to say `may read otters.bin`.
+It's proved that a skip never passes over a wanted field, that skipping gives the same values as reading every byte of a valid message, and that no input can crash the decoder. The writer and the demo are only tested. [The last section](#whats-proved-and-whats-only-tested) has the full list.
+
+## A first program
+Make a project with `stet new . tool empty` in an empty folder, and add the package with `stet add DIR acme/nestpush`, where DIR is this folder. That checks the package, which can take a minute. Then put this in src/main.stet, and run it with `stet run`.
 
 ```stet
-import io
 import acme/nestpush { Decoder, Table }
+import acme/nestpush/writer
 
 fn main() {
-  // Field 1, and fields 1 and 2 of the container that's field 3.
-  var decoder = Decoder.new(Table.compile([[1], [3, 1], [3, 2]]))
-  var buffer = List.filled(64 << 10, u8(0))
-  file = io.open("otters.bin")
-  loop {
-    size = file.read_at(decoder.position, edit buffer)
-    if size == 0 { break }
-    request = decoder.skim(buffer[..size], field => match field.value {
-      :integer(n) => Console.print("path {field.path} is {n}")
-      :bytes(piece) => Console.print("path {field.path} has {piece.data.size} more bytes")
-      :begin | :end => {}
+  // Field 1 is an id, field 2 is a megabyte of video, and field 3 is a container with a duration.
+  var summary = List<u8>(), message = List<u8>()
+  writer.integer(edit summary, 1, 86_400)
+  writer.integer(edit message, 1, 42)
+  writer.bytes(edit message, 2, List.filled(1_000_000, u8(0)))
+  writer.counted(edit message, 3, summary)
+  writer.end(edit message)
+
+  // Path 0 asks for field 1, and path 1 for the field 1 that's inside field 3.
+  var decoder = Decoder.new(Table.compile([[1], [3, 1]]))
+  while decoder.position < message.size {
+    chunk = message[decoder.position..].first_items(16)
+    request = decoder.push(chunk, field => if field.value is :integer(n) {
+      Console.print("path {field.path} is {n}")
     })
 
     match request {
       :more => {}
-      :skip(count) => decoder.skip(count)  // This moves decoder.position, so the next read jumps.
+      :skip(count) => {
+        Console.print("skipping {count} bytes")
+        decoder.skip(count)  // This moves decoder.position, so the next chunk starts after them.
+      }
       :done(_) => break
     }
   }
@@ -32,25 +41,41 @@ fn main() {
 }
 ```
 
+It prints:
+
+```text
+path 0 is 42
+skipping 999990 bytes
+path 1 is 86400
+```
+
+## The calls
+A **path** is a list of field numbers that leads from the message, through its containers, to a field. `visit` is your function, which is given each wanted field.
+
 | Call | What it does |
 |-|-|
-| `Table.compile(paths)` | Compiles lists of field numbers. Many decoders can share one table. |
-| `Table.compile_limited(paths)` | The same for lists of `Step`, each of which may have a limit (below). |
-| `Decoder.new(table, max_depth = 64)` | Starts a message, and allocates the whole stack, at 56 bytes a level. So don't pass a huge `max_depth` to mean no limit. |
-| `push(chunk, visit)` | Checks every header in the chunk, and calls `visit` with the wanted fields. Returns `:more`, `:skip(count)` or `:done(bytes_used)`. |
-| `skim(chunk, visit)` | The same, but it takes each offer itself as far as the chunk goes, and so doesn't see damage in what it jumps over. |
-| `skip(count)` | Honors a request, or a part of one, and then the rest is still offered. You may also ignore it and push the bytes. `skippable()` repeats the offer. |
-| `is_satisfied()` | Says whether nothing more could come out, so that you may stop reading. |
-| `next_message()` | Starts on the next message, and allocates nothing (below). |
-| `finish()` | Fails unless the last message that had any bytes was decoded whole. |
+| `Table.compile(paths)` | It compiles the paths into a table, which many decoders can share. It fails with a `BadPath` if a path is empty, is listed twice or has a number outside the format's range. |
+| `Table.compile_limited(paths)` | It does the same for lists of `Step`, each of which may have a [limit](#limits). |
+| `Decoder.new(table, max_depth = 64)` | It makes a decoder, and allocates its whole stack, at 56 bytes a level. So don't pass a huge `max_depth` to mean no limit. |
+| `push(chunk, visit)` | It checks every header in the chunk, and calls `visit` with the wanted fields. It returns `:more`, `:skip(count)` or `:done(bytes_used)`. A skip is offered over unwanted bytes fields and counted containers. |
+| `skim(chunk, visit)` | It's like `push`, but takes each offer itself as far as the chunk goes, which is faster. |
+| `skip(count)` | It honors a request, or a part of one, and then the rest is still offered. You may also ignore a request and push the bytes. `skippable()` repeats the offer. |
+| `is_satisfied()` | It says whether nothing more could come out, so that you may stop reading. Once the decoder is satisfied, this takes time in proportion to how deep it is in the message. |
+| `next_message()` | It starts on [the next message](#one-message-after-another), and allocates nothing. |
+| `finish()` | It fails unless the last message that had any bytes was decoded whole. |
 
-A bytes value comes out in pieces, one for each chunk that it's in. A wanted container comes out as `:begin`, all that it holds, and `:end`. A field's `parent` tells repeated containers apart. Values come out before the rest of the message has been checked, so wait for `finish` before you act on them for good.
-
-**A tail of zeros can read as a whole message,** since the end marker is a zero byte and there's no checksum. That can happen to a file that was given its full size and then only partly written: `05 04 61 62 00 00 00` passes `finish`, with a value that ends in two zeros. After a single message, bytes may be left over after `:done`, but they needn't be, and a log leaves none (below). So keep a checksum of your own if this matters.
-
-`import acme/nestpush/writer` has the functions that write a message.
+A bytes value comes out in pieces, one for each chunk that it's in. A wanted container comes out as `:begin`, all that it holds, and `:end`. A field's `parent` tells repeated containers apart. If one path is inside another, each field comes out once, under the longest path that it's at or inside.
 
 Your program may say `must only panic explicitly` and `must terminate`, and still skip 0 or take an offer in parts. It can't say `must not panic`, which doesn't use the package's longer proofs, and so counts some of its checks as able to fail. Put `claim never panics` on your function that decodes instead.
+
+## Damage that can go unnoticed
+- **Values come out before the rest of the message has been checked.** So wait for `finish` before you act on them for good.
+- **What's skipped or skimmed over isn't checked.** So a damaged message can pass when you honor skips, and fail when you don't.
+- **A cut is only caught if the input ends there.** The format has no checksum, so bytes that follow a cut can read as the rest of the message, and no reader could tell. If a writer stops after `04 07` and later appends `04 08 00`, those read as one message.
+- **A tail of zeros can read as a whole message,** since the end marker is a zero byte. That can happen to a file that was given its full size and then only partly written: `05 04 61 62 00 00 00` passes `finish`, with a value that ends in two zeros. After a single message, bytes may be left over after `:done`, but they needn't be.
+- **In a log of many messages, a tail of zeros leaves no sign at all,** since each zero that's left over is an empty message. If only the first four bytes of `04 07 00 04 00 00 00 00` were written, the path `1` gives 7, a false 0 and two empty messages. `finish` succeeds, and the demo's `each` exits with 0.
+
+If a cut matters to you, keep a length and a checksum for each message, as in an index, and check them before you act on its values. If a checksum is a field of the message, refuse a message that lacks it, even an empty one. For a log, you can instead record its length somewhere else after each sync of whole messages. Read only that far, and cut the log back to it before you append.
 
 ## Limits
 Any field may repeat, so a plain path is looked for to the end of its container. A step with a limit of N only matches the first N fields with its number, of any kind, directly inside one container or the message. Each container counts afresh. A field past the limit is treated as if no path named that step, so it's unwanted unless a shorter path wants a container around it.
@@ -138,14 +163,16 @@ a message of 3 bytes has ended
 a message of 3 bytes has ended
 ```
 
-- **Leaving a message early.** If you know where the next one begins, you may also call it partway through a message, or after a failure. Nothing comes out, so an open container gets no `:end`, and a bytes value no last piece.
+- **Leaving a message early.** If you know where the next one begins, you may also call `next_message` partway through a message, or after a failure. Nothing comes out, so an open container gets no `:end`, and a bytes value no last piece.
 - **Finishing.** `finish` judges the last message that had any bytes. With no bytes since `next_message`, it answers as it would have just before you left that message, with the same reason and offset, however often you've called `next_message`. So it fails if you left that message early, even on purpose. If no message had any bytes, it fails as truncated at 0. **It says nothing about the messages before that one,** so to be sure that one of those was whole, wait for its `:done`.
-- **A cut is only caught if the input ends there.** Bytes that follow it can read as the rest of the message, and no reader could tell. **A tail of zeros leaves no sign in a log,** since each zero that's left over is an empty message. If only the first four bytes of `04 07 00 04 00 00 00 00` were written, the path `1` gives 7, a false 0 and two empty messages, and `finish` succeeds. Likewise, if a writer stops after `04 07` and later appends `04 08 00`, those read as one message.
-- **What to do about that.** After each sync of whole messages, record the log's length somewhere else. Read only that far, and cut the log back to it before you append. Or keep a length and a checksum for each message, as in an index, and check them before you act on its values. If a checksum is a field of the message, refuse a message that lacks it, even an empty one.
-- **Cost.** It clears a count for each limited step and for each level where something was counted, so a large `max_depth` doesn't slow it.
+- **Cost.** `next_message` clears a count for each limited step and for each level where something was counted, so a large `max_depth` doesn't slow it.
 
 ## The demo
-demo/main.stet reads from a file or a pipe. This sample is a sparse file, which takes a few kilobytes of disk. If it can't be written, as when it's too large, the file is left as it was, or isn't created.
+demo/main.stet is a command that uses the package, and its `read_message` is a loop to copy for a file or a pipe.
+
+`sample` writes a message to try things on. Field 1 is a title, field 2 is a track whose field 1 is a video of the size that you give, and field 3 holds a duration and a camera's name. The video is a hole in a sparse file, so even 100 GB takes a few kilobytes of disk. If a sample can't be written, as when it's too large, the file is left as it was, or isn't created.
+
+`pick` prints the fields at the paths that you give, from a file, or from standard input if the file is `-`. Run these in this folder:
 
     stet build demo/main.stet -o tmp/demo
     tmp/demo sample otters.bin 100000000000
@@ -178,7 +205,47 @@ It prints:
     3.1: field 1 is 86400
     message 2 ends at byte 2000090
 
-Those ends count from the start of the input, but a failure's offset is within its message. An empty input fails as truncated. A tail of zeros can pass as messages, with the exit code 0 (above).
+Those ends count from the start of the input, but a failure's offset is within its message. An empty input fails as truncated.
+
+## Reading a file
+This loop reads each chunk from the decoder's position, so a skip costs nothing. It reads the otters.bin that the demo wrote above. Move that file into your project, and in its package.stet add `may read otters.bin` as an indented line below `limits src/main.stet`.
+
+```stet
+import io
+import acme/nestpush { Decoder, Table }
+
+fn main() {
+  // Field 1, and fields 1 and 2 of the container that's field 3.
+  var decoder = Decoder.new(Table.compile([[1], [3, 1], [3, 2]]))
+  var buffer = List.filled(64 << 10, u8(0))
+  file = io.open("otters.bin")
+  loop {
+    size = file.read_at(decoder.position, edit buffer)
+    if size == 0 { break }
+    request = decoder.skim(buffer[..size], field => match field.value {
+      :integer(n) => Console.print("path {field.path} is {n}")
+      :bytes(piece) => Console.print("path {field.path} has {piece.data.size} more bytes")
+      :begin | :end => {}
+    })
+
+    match request {
+      :more => {}
+      :skip(count) => decoder.skip(count)  // This moves decoder.position, so the next read jumps.
+      :done(_) => break
+    }
+  }
+
+  decoder.finish()  // This fails if the input ended inside the message.
+}
+```
+
+It prints:
+
+```text
+path 0 has 14 more bytes
+path 1 is 86400
+path 2 has 12 more bytes
+```
 
 ## The format
 A **varint** holds up to 64 bits in 1 to 9 bytes. Each leading 1 bit of its first byte stands for one more byte. After those and a 0 bit comes the number, highest bit first. So 5 is `05`, 300 is `81 2c`, and `ff` is followed by all 64 bits. A varint may be longer than it needs to be.
@@ -208,7 +275,7 @@ bench/main.stet times messages that are dense with small fields, which is the sl
 ## What's proved, and what's only tested
 rules/ defines the format, what a list of paths asks for, and a plain reader that takes one byte at a time. The proofs compare the decoder with those definitions, which are themselves only tested. proved.stet states the promises, and proofs/ has the steps.
 
-Proved, with or without limits, for any input, valid or damaged:
+These are proved for any input, valid or damaged, with or without limits:
 - `push`, `skim`, `skip`, `is_satisfied` and `finish` do just what the plain reader does, however the message is cut into chunks. That covers which values come out and in what order, where each field and the message end, the size of each offer, and the reason and offset of each rejection.
 - A child that claims more bytes than any enclosing container has left is rejected at its header, and nothing of it comes out. That's for the headers that are read, and not those in a container that's skipped or skimmed over.
 - No skip passes over a wanted field. Whatever bytes an offer covers, nothing would come out if you pushed them.
@@ -217,27 +284,27 @@ Proved, with or without limits, for any input, valid or damaged:
 - If `finish` would fail, no calls that give no bytes can make it succeed, whether they're `next_message`, skips or empty chunks. On a new decoder, it fails as truncated at 0.
 - Once you have a decoder, none of these calls panics, loops forever or allocates, unless your `visit` does or you skip more than was offered.
 
-Proved, for a valid message, which is one that the plain reader accepts:
+These are proved for a valid message, which is one that the plain reader accepts:
 - Any mix of `push`, `skim` and whole or partial skips accepts it, and gives the same values as feeding every byte.
-- If the input ends partway through it, `finish` fails, even after a skip past the cut. This doesn't cover a cut that other bytes follow, such as zeros or the next message of a log. Those can read as the rest of it, so `04 07` and then `04 08 00` pass as one message.
+- If the input ends partway through it, `finish` fails, even after a skip past the cut. This doesn't cover [a cut that other bytes follow](#damage-that-can-go-unnoticed).
 
-Proved of `Table.compile` and `Table.compile_limited`:
+These are proved of `Table.compile` and `Table.compile_limited`:
 - They accept exactly the lists with no empty path, repeated path, number out of range, limit below 1 or conflict of limits.
 - They never panic or hang. So the one call of `panic` that `stet add` mentions is never reached.
 - The table gives each field the longest path that it's at or inside, and each step its limit. It marks a container as holding nothing wanted exactly when no path leads to it, into it or to a container around it.
 
-Where the proofs stop:
+The proofs stop short in four ways:
 - In the proofs, a value "comes out" when a two-line function (`deliver`) records it. That your `visit` is called with exactly the recorded values is only tested.
 - They're checked for the `visit` functions in this repository, which include ones that change things, print and fail. A plain build doesn't check them again for yours.
 - They say nothing about the values that came out of a call whose `visit` failed, or about how long a call takes.
 - They assume that there's memory for the table, the stack and the counts. If there isn't, compiling or `Decoder.new` ends the program.
 
-Only tested, mostly by comparing the decoder with a second model (tests/model.tests) on random valid and damaged messages, with random chunks and mixes of calls:
+These are only tested, mostly by comparing the decoder with a second model (tests/model.tests) on random valid and damaged messages, with random chunks and mixes of calls:
 - The definitions in rules/ match the format and the limits as they're described above, so that valid messages are accepted, a limit takes the right fields, each offer reaches as far as it could, and the decoder is satisfied as soon as it could be.
 - No piece of a bytes value is empty, unless the whole value is.
 - After `visit` has failed, later calls fail with `:interrupted`.
 - A `BadPath` or a `BadLimit` names the right path and reason.
-- The writer, the demo, and the examples of limits and of one message after another. Of the writer, it's only proved that its guards can't fail.
+- The writer and the demo work as described, and this page's four programs print what's shown. Of the writer, it's only proved that its guards can't fail.
 - Adding the package reports no unproved guard or loop, and a program that uses it can be released, even if it says `must only panic explicitly` and `must terminate`, and skips 0 or splits an offer in two (test/importer.sh).
 
-Checked at run time: `skip` panics if it's given more than was offered.
+One rule is checked at run time: `skip` panics if it's given more than was offered.

@@ -161,12 +161,16 @@ fn main() {
 }
 END
 
-# README.md's examples print what they're said to.
+# README.md's examples print what they're said to. The last one reads the demo's sample.
 block() {
   sed -n "/^## $1/,/^## /p" "$package/README.md" | sed -n '/^```'"$2"'$/,/^```$/p' | sed '1d;$d'
 }
 
-for section in "Limits" "One message after another"; do
+stet build "$package/demo/main.stet" -o demo
+./demo sample otters.bin 100000000000
+awk '{ print } /^limits / { print "  may read otters.bin" }' package.stet > granted.txt
+mv granted.txt package.stet
+for section in "A first program" "Limits" "One message after another" "Reading a file"; do
   block "$section" stet > src/main.stet
   block "$section" text > expected.txt
   stet run > printed.txt
