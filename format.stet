@@ -86,9 +86,12 @@ pub inline fn PartialHeader.complete(edit self, chunk: [u8], at: Size) -> (Heade
   require at <= chunk.size
   claim @has_joined(old self, chunk[at..], result)
 
-  if @size > 0 or at + max_header_size > chunk.size { return @add(chunk[at..]) }
-  header = read_header(chunk, at)
-  (header, header.size)
+  if @size == 0 and at + max_header_size <= chunk.size {
+    header = read_header(chunk, at)
+    (header, header.size)
+  } else {
+    @add(chunk[at..])
+  }
 }
 
 // Whether this is what's held, and what's found, once the input is joined to what was held before.

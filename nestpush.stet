@@ -430,7 +430,7 @@ internal fn Decoder.has_had_no_bytes(self) -> Bool { @status is :waiting(_) and 
 fn Decoder.has_limits(self) -> Bool { paths.limits_in(@table) > 0 }
 
 // Chooses the loop for `push` or `skim`. `read_chunk` is compiled once for tables with limits and
-// once for those without, so that counting costs nothing there.
+// once for those without, so that a table with no limits pays nothing for counting.
 inline fn Decoder.decode<E>(
   edit self,
   chunk: [u8],
@@ -480,13 +480,12 @@ inline fn Decoder.read_chunk<E>(
   claim if fails Rejected(rejected) { @state() == expected and is_rejection(rejected, expected) }
 
   proof unfold reader.read(@setup(is_skimming), @state(), chunk)
-  match @status {
-    :waiting(_) => @status = :in_call
-    :in_call => fail Rejected { reason: :interrupted, offset: @position }
-    :done => return :done(0)
-    :rejected(rejected) => fail rejected
+  if @status is not :waiting(_) {
+    @finish()  // This fails unless the message has ended.
+    return :done(0)
   }
 
+  @status = :in_call
   var at: Size = 0
   loop {
     invariant at <= chunk.size  // This stands alone so that an importer's build can use it.
