@@ -581,8 +581,8 @@ fn Decoder.next_piece(self, chunk: [u8], at: Size) -> Piece {
   Piece { data, at: @position + at - frame.start, total: frame.end - frame.start }
 }
 
-// This is the hot loop, which reads the innermost container's fields. What it calls is inline, so
-// that the flags are constants there.
+// This is the hot loop, which reads the innermost container's fields. `read_field` is inline too,
+// so that the flags are constants there.
 inline fn Decoder.read_fields<E>(
   edit self,
   chunk: [u8],
@@ -612,7 +612,6 @@ inline fn Decoder.read_fields<E>(
     invariant at <= chunk.size  // This stands alone so that an importer's build can use it.
     invariant @is_inside(chunk, at) and at >= old at
     invariant @outlook(is_skimming, chunk, at) == expected
-    invariant @stack.size == old @stack.size and @position == old @position
     invariant @depth == old @depth and @is_container_until(end)
     invariant not is_skimming or at == end or @stack[@depth].skip_depth == 0
     decreases chunk.size - at

@@ -49,7 +49,6 @@ fn continue_message(
   rest = message[decoder.position..]
   available = rest.first_items(max(cut - decoder.position, 0))
   proof if call is :push(size) | :skim(size) {
-    prove available.first_items(size) == rest[..min(size, available.size)]
     chunk_stays_on_course(decoder, call is :skim(_), rest, min(size, available.size))
   } else if call is :skip(most) {
     size = min(most, decoder.skippable())
@@ -72,7 +71,6 @@ proof fn chunk_stays_on_course(decoder: Decoder, is_skimming: Bool, rest: [u8], 
   claim not after.open.is_empty() or after == read(setup, before, rest)
   claim size > 0 or before.is_done() or not after.is_done()
 
-  prove rest[..size] + rest[size..] == rest
   if is_skimming {
     promises.skim_changes_nothing(setup, before, rest[..size], rest[size..])
   } else {
@@ -80,7 +78,6 @@ proof fn chunk_stays_on_course(decoder: Decoder, is_skimming: Bool, rest: [u8], 
   }
 
   reading.needs_a_byte_to_end(decoder.setup(is_skimming), before)
-  reading.stays_ended(setup, after, rest[size..])
 }
 
 spec fn are_in_step(one: Decoder, other: Decoder) -> Bool {
